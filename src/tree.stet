@@ -1,0 +1,23 @@
+// A fault tree after its notation has been expanded. A shared cause is one event that several
+// gates have as an input, so it can't be counted as two faults.
+
+// An event is known by its position in the tree's list.
+pub type EventId = Size
+
+// A gate occurs when at least `needed` of its inputs do, which covers `any` and `all` too.
+pub data Gate { needed: Size, inputs: List<EventId> } where 1 <= needed <= inputs.size
+
+pub type Event = fault | gate(Gate)
+
+// Every gate comes after its inputs, and the last event is the outcome.
+pub data Tree { events: List<Event> }
+  where events.size > 0, every id, event in events { has_inputs_before(event, id) }
+
+pub fn has_inputs_before(event: Event, id: Int) -> Bool {
+  match event {
+    :fault => true
+    :gate(gate) => gate.inputs.all(input => input < id)
+  }
+}
+
+pub fn Tree.outcome(self) -> EventId { @events.size - 1 }
