@@ -1,0 +1,193 @@
+// Reads the notation. README.md has its grammar.
+import scan
+import ./notation {
+  Definition, DefinitionId, Document, Form, Input, Mistake, Reference, Rule, max_levels,
+}
+
+const name_bytes = ascii_set_where(c => c is 'a'..='z' | 'A'..='Z' | '0'..='9' | '_' | '-')
+const keywords: List<Text> = ["all", "any", "at", "fault", "outcome"]
+
+type Parser {
+  input: scan.Scanner,
+  definitions: List<Definition> = [],
+  names: Map<Text, DefinitionId> = Map(),
+}
+
+pub fn parse(text: Str) -> Document {
+  var parser = Parser { input: scan.new(text, scan.Comments { line: "#" }) }
+  outcome = parser.read_file() catch TooDeep(_) {
+    fail parser.mistake("gates are nested more than {max_levels.with_commas()} deep")
+  }
+
+  Document { definitions: take parser.definitions, names: take parser.names, outcome }
+}
+
+// Returns the outcome.
+fn Parser.read_file(edit self) -> DefinitionId {
+  var outcome: DefinitionId? = none
+  while @input.skip_to_token() is not none {
+    at = @next_offset()
+    if @eat_keyword("outcome") {
+      if outcome is some(first) {
+        line = @line_of(@definitions[first].at)
+        fail Mistake {
+          at,
+          message: "a file has one outcome, and there's already one on line {line}",
+        }
+      }
+
+      outcome = @read_definition()
+    } else {
+      _ = @read_definition()
+    }
+  }
+
+  outcome else fail @mistake("there's no outcome. Write one as `outcome NAME = any \{ ... }`")
+}
+
+fn Parser.read_definition(edit self) -> DefinitionId {
+  name = @read_name("a name")
+  if not @input.eat_token("=") { fail @mistake("expected `=` after `{name.name}`") }
+  @read_named(name)
+}
+
+// Reads what follows `NAME =`.
+fn Parser.read_named(edit self, name: Reference) -> DefinitionId {
+  (description, form) = @read_form()
+  id = @add(Definition { at: name.at, name: name.name, description, form })
+  if @names.get(name.name) is some(other) {
+    other_at = @definitions[other].at
+    fail Mistake {
+      at: max(name.at, other_at),
+      message: "`{name.name}` is already defined on line {@line_of(min(name.at, other_at))}. "
+        + "To share it, write just its name",
+    }
+  }
+
+  @names[name.name] = id
+  id
+}
+
+fn Parser.read_form(edit self) -> (Text?, Form) {
+  if @eat_keyword("fault") { return (@read_description(), :fault) }
+
+  at = @next_offset()
+  rule = @read_rule() else fail @mistake("expected `fault`, `all`, `any` or `at least`")
+  @read_gate(at, rule)
+}
+
+// Returns none if no gate begins here.
+fn Parser.read_rule(edit self) -> Rule? {
+  if @eat_keyword("all") { return :all_of }
+  if @eat_keyword("any") { return :any_of }
+  if not @eat_keyword("at") { return none }
+  if not @eat_keyword("least") { fail @mistake("expected `least` after `at`") }
+
+  at = @next_offset()
+  if @input.eat_word(name_bytes).to_int() is some(number)
+      and Size.of(number) is some(count)
+      and count >= 1 {
+    return :at_least(count)
+  }
+
+  fail Mistake { at, message: "expected a number of inputs, from 1 up, after `at least`" }
+}
+
+// Reads what follows the rule of a gate that begins at `at`.
+fn Parser.read_gate(edit self, at: Size, rule: Rule) -> (Text?, Form) {
+  max_depth max_levels
+
+  description = @read_description()
+  if not @input.eat_token("\{") { fail @mistake("expected `\{` and the gate's inputs") }
+
+  var inputs = List<Input>()
+  while not @input.eat_token("}") {
+    if @input.skip_to_token() is none {
+      fail Mistake { at, message: "this gate has no closing `}`" }
+    }
+
+    inputs.push(@read_input())
+    _ = @input.eat_token(",")
+  }
+
+  if inputs.is_empty() { fail Mistake { at, message: "this gate has no inputs" } }
+  needed = rule.needed(inputs.size)
+  if needed > inputs.size {
+    fail Mistake { at, message: "this gate needs {needed} inputs, but has only {inputs.size}" }
+  }
+
+  (description, :gate(rule, inputs))
+}
+
+fn Parser.read_input(edit self) -> Input {
+  at = @next_offset()
+  if @read_rule() is some(rule) {
+    (description, form) = @read_gate(at, rule)
+    return :defined(@add(Definition { at, name: none, description, form }))
+  }
+
+  if @eat_keyword("fault") {
+    fail Mistake { at, message: "a fault needs a name, as in `NAME = fault`" }
+  }
+
+  name = @read_name("an input or `}`")
+  if @input.eat_token("=") { :defined(@read_named(name)) } else { :named(name) }
+}
+
+// `wanted` says what may come here, for the message if it's not a name.
+fn Parser.read_name(edit self, wanted: Str) -> Reference {
+  at = @next_offset()
+  name = @input.eat_word(name_bytes)
+  if name.is_empty() { fail @mistake("expected {wanted}") }
+  if keywords.has(name) {
+    fail Mistake { at, message: "expected {wanted}, but `{name}` is a reserved word" }
+  }
+
+  Reference { at, name }
+}
+
+// Returns none if no description begins here.
+fn Parser.read_description(edit self) -> Text? {
+  at = @next_offset()
+  if not @input.eat("\"") { return none }
+
+  var description = ""
+  loop {
+    description.add(@input.eat_chars_while(c => c is not '"' | '\\' and not c.is_unsafe_to_print()))
+    if @input.eat("\"") { return description }
+
+    if @input.eat("\\\"") {
+      description.push('"')
+    } else if @input.eat("\\\\") {
+      description.push('\\')
+    } else {
+      fail match @input.peek() {
+        none | some('\n' | '\r') => Mistake {
+          at,
+          message: "this description has no closing quote on its line",
+        }
+        some('\\') => Mistake { at: @input.offset(), message: "write a backslash as `\\\\`" }
+        else => Mistake {
+          at: @input.offset(),
+          message: "a description can't have a tab or a control character",
+        }
+      }
+    }
+  }
+}
+
+fn Parser.add(edit self, take definition: Definition) -> DefinitionId {
+  @definitions.push(definition)
+  @definitions.size - 1
+}
+
+fn Parser.eat_keyword(edit self, keyword: Str) -> Bool { @input.eat_keyword(keyword, name_bytes) }
+
+fn Parser.next_offset(edit self) -> Size {
+  _ = @input.skip_to_token()
+  @input.offset()
+}
+
+fn Parser.mistake(edit self, message: Str) -> Mistake { Mistake { at: @next_offset(), message } }
+
+fn Parser.line_of(self, at: Size) -> Int { scan.position(@input.text, at).line }

@@ -1,0 +1,87 @@
+fn refusal(text: Str) -> Text {
+  _ = parse(text) catch mistake {
+    position = scan.position(text, mistake.at)
+    return "{position.line}:{position.column}: {mistake.message}"
+  }
+
+  "accepted"
+}
+
+test "gates nest, and an input is defined in place or named" {
+  document = parse("outcome top = at least 2 \"Top\" \{ a = fault, all \{ a } b } # b = fault")
+  expect document.outcome == 2 and document.names == Map.of_pairs([("a", 0), ("top", 2)])
+  expect document.definitions == [
+    Definition { at: 33, name: "a", description: none, form: :fault },
+    Definition {
+      at: 44,
+      name: none,
+      description: none,
+      form: :gate(:all_of, [:named(Reference { at: 50, name: "a" })]),
+    },
+    Definition {
+      at: 8,
+      name: "top",
+      description: "Top",
+      form: :gate(:at_least(2), [
+        :defined(0),
+        :defined(1),
+        :named(Reference { at: 54, name: "b" }),
+      ]),
+    },
+  ]
+}
+
+test "a description keeps its quotes, backslashes, hashes and accents" {
+  document = parse(`outcome top = fault "5 µl \"bolus\" #2 \\"`)
+  expect document.definitions[0].description == `5 µl "bolus" #2 \`
+}
+
+test "a name may begin with a reserved word" {
+  expect refusal("outcome any-leak = any \{ alarm = fault, at_rest = fault, faulty = fault }")
+    == "accepted"
+}
+
+expect refusal("a = fault")
+  == "1:10: there's no outcome. Write one as `outcome NAME = any \{ ... }`"
+
+expect refusal("outcome a = fault\noutcome b = fault")
+  == "2:1: a file has one outcome, and there's already one on line 1"
+
+expect refusal("outcome a = any \{\n b = fault\n b = fault }")
+  == "3:2: `b` is already defined on line 2. To share it, write just its name"
+
+expect refusal("outcome a = any \{\n a = fault }")
+  == "2:2: `a` is already defined on line 1. To share it, write just its name"
+
+expect refusal("outcome a fault") == "1:11: expected `=` after `a`"
+expect refusal("outcome all = fault") == "1:9: expected a name, but `all` is a reserved word"
+expect refusal("outcome a = b") == "1:13: expected `fault`, `all`, `any` or `at least`"
+expect refusal("outcome a = any b") == "1:17: expected `\{` and the gate's inputs"
+expect refusal("outcome a = any \{ b") == "1:13: this gate has no closing `}`"
+expect refusal("outcome a = any \{ b; c }") == "1:20: expected an input or `}`"
+expect refusal("outcome a = all \{}") == "1:13: this gate has no inputs"
+expect refusal("outcome a = any \{ fault }") == "1:19: a fault needs a name, as in `NAME = fault`"
+expect refusal("outcome a = at most 1 \{ b }") == "1:16: expected `least` after `at`"
+
+expect refusal("outcome a = at least 3 \{ b c }")
+  == "1:13: this gate needs 3 inputs, but has only 2"
+
+expect refusal("outcome a = fault \"b\n\"")
+  == "1:19: this description has no closing quote on its line"
+
+expect refusal(`outcome a = fault "\n"`) == "1:20: write a backslash as `\\\\`"
+
+expect refusal("outcome a = fault \"\t\"")
+  == "1:20: a description can't have a tab or a control character"
+
+test "a gate's count has to be a number from 1 up" {
+  count = each("0", "-1", "two", "", "99999999999999999999")
+  expect refusal("outcome a = at least {count}\{ b }")
+    == "1:22: expected a number of inputs, from 1 up, after `at least`"
+}
+
+test "nesting is accepted up to its limit, and refused past it" {
+  expect refusal("outcome a = " + "any\{".repeat(1_000) + "b" + "}".repeat(1_000)) == "accepted"
+  expect refusal("outcome a = " + "any\{".repeat(1_001))
+    == "1:4016: gates are nested more than 1,000 deep"
+}
