@@ -1,4 +1,5 @@
 import scan
+import ./budget { OutOfWork }
 import ./parser
 import ./search
 
@@ -79,5 +80,67 @@ fn chain(levels: Int) -> Text {
 
 test "a chain of names is accepted up to the limit on levels, and refused past it" {
   expect combinations(chain(1_000)) == "n1000"
-  expect refusal(chain(1_001)) == "1:9: this tree is more than 1,000 levels deep"
+  expect refusal(chain(1_001)) == "1001:1: the tree is more than 1,000 levels deep here"
+}
+
+test "each instance has its own faults, and shares what's defined outside its part" {
+  text = `
+    outcome top = all { a = new channel, b = new channel }
+    part channel = any { cpu = fault, clock }
+    clock = fault
+    `
+
+  expect combinations(text) == "a.cpu+b.cpu clock"
+}
+
+test "one instance that's named twice is shared" {
+  expect combinations(`part valve = fault outcome top = all { a = new valve, a }`) == "a"
+}
+
+test "a name in a part is shared within each instance, and inner instances stay apart" {
+  text = `
+    outcome top = all { a = new board, b = new board }
+    part board = all { any { x = new chip, fuse = fault } any { y = new chip, fuse } }
+    part chip = fault
+    `
+
+  expect combinations(text) == "a.fuse+b.fuse a.fuse+b.x+b.y a.x+a.y+b.fuse a.x+a.y+b.x+b.y"
+}
+
+test "an instance has its part's description, unless it has its own" {
+  expansion =
+    expand_text(`part p = fault "Sticks" outcome top = all { a = new p, b = new p "Leaks" }`)
+  expect expansion.labels[..2] == [
+    Label { name: "a", description: "Sticks", rule: none, part: "p" },
+    Label { name: "b", description: "Leaks", rule: none, part: "p" },
+  ]
+}
+
+expect expand_text(`outcome top = fault part p = any { a = fault } x = new p`).unused
+  == ["x", "part p"]
+
+expect refusal(`outcome top = new p`) == "1:19: there's no part `p`"
+
+expect refusal(`outcome top = any { p } part p = fault`)
+  == "1:21: `p` is a part. For an instance of it, write `NAME = new p`"
+
+expect refusal(`outcome top = any { a = new p, cpu } part p = any { cpu = fault }`)
+  == "1:32: `cpu` isn't defined. For a new fault, write `cpu = fault`"
+
+expect refusal(`outcome top = new p part p = any { clock = fault } clock = fault`)
+  == "1:36: `clock` is defined both in the part `p` and outside it. "
+    + "To share it, write just its name, or else rename one"
+
+expect refusal(`outcome top = new p part p = any { a = new q } part q = any { b = new p }`)
+  == "1:63: the part `p` contains an instance of itself"
+
+expect refusal(`outcome top = new p part p = any { top }`) == "1:9: `top` is among its own causes"
+
+test "parts that double sixty times run out of work, and not of memory" {
+  var text = "outcome top = new p0 part p60 = fault\n"
+  for n in 0..60 {
+    text.add("part p{n} = any \{ a = new p{n + 1}, b = new p{n + 1} }\n")
+  }
+
+  expect expand_text(text) fails OutOfWork {}
 }

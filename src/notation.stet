@@ -6,22 +6,29 @@ pub data Mistake { at: Size, message: Text }
 // Deeper trees are refused, since they could overflow the stack.
 pub const max_levels = 1_000
 
-// A definition is known by its position in the document's list.
+// Definitions and parts are known by their positions in the document's lists.
 pub type DefinitionId = Size
+pub type PartId = Size
 
+// `names` has the definitions that are outside any part.
 pub data Document {
   definitions: List<Definition>,
   names: Map<Text, DefinitionId>,
+  parts: List<Part>,
+  part_names: Map<Text, PartId>,
   outcome: DefinitionId,
 }
 
-// Only a gate inside another gate can go without a name.
-pub data Definition { at: Size, name: Text?, description: Text?, form: Form }
+// A subtree that each instance gets its own copy of. `names` has the definitions inside it.
+pub data Part { name: Name, names: Map<Text, DefinitionId>, body: DefinitionId }
 
-pub type Form = fault | gate(Rule, List<Input>)
+// A part's body has no name, and a gate inside another gate needn't. `part` is the one it's in.
+pub data Definition { at: Size, name: Text?, description: Text?, form: Form, part: PartId? = none }
+
+pub type Form = fault | gate(Rule, List<Input>) | instance(part: Name)
 pub type Rule = all_of | any_of | at_least(Size)
-pub type Input = defined(DefinitionId) | named(Reference)
-pub data Reference { at: Size, name: Text }
+pub type Input = defined(DefinitionId) | named(Name)
+pub data Name { at: Size, text: Text }
 
 pub fn Rule.needed(self, input_count: Size) -> Size {
   match self {

@@ -1,15 +1,20 @@
 // Reads the notation. README.md has its grammar.
 import scan
 import ./notation {
-  Definition, DefinitionId, Document, Form, Input, Mistake, Reference, Rule, max_levels,
+  Definition, DefinitionId, Document, Form, Input, Mistake, Name, Part, PartId, Rule, max_levels,
 }
 
 const name_bytes = ascii_set_where(c => c is 'a'..='z' | 'A'..='Z' | '0'..='9' | '_' | '-')
-const keywords: List<Text> = ["all", "any", "at", "fault", "outcome"]
+const keywords: List<Text> = ["all", "any", "at", "fault", "new", "outcome", "part"]
 
 type Parser {
   input: scan.Scanner,
   definitions: List<Definition> = [],
+  parts: List<Part> = [],
+  part_names: Map<Text, PartId> = Map(),
+
+  // The part that's being read, and the names in it. Outside a part, these are the file's names.
+  part: PartId? = none,
   names: Map<Text, DefinitionId> = Map(),
 }
 
@@ -19,7 +24,13 @@ pub fn parse(text: Str) -> Document {
     fail parser.mistake("gates are nested more than {max_levels.with_commas()} deep")
   }
 
-  Document { definitions: take parser.definitions, names: take parser.names, outcome }
+  Document {
+    definitions: take parser.definitions,
+    names: take parser.names,
+    parts: take parser.parts,
+    part_names: take parser.part_names,
+    outcome,
+  }
 }
 
 // Returns the outcome.
@@ -37,6 +48,8 @@ fn Parser.read_file(edit self) -> DefinitionId {
       }
 
       outcome = @read_definition()
+    } else if @eat_keyword("part") {
+      @read_part()
     } else {
       _ = @read_definition()
     }
@@ -45,34 +58,68 @@ fn Parser.read_file(edit self) -> DefinitionId {
   outcome else fail @mistake("there's no outcome. Write one as `outcome NAME = any \{ ... }`")
 }
 
+fn Parser.read_part(edit self) {
+  name = @read_name("the part's name")
+  if @part_names.get(name.text) is some(other) {
+    line = @line_of(@parts[other].name.at)
+    fail Mistake { at: name.at, message: "there's already a part `{name.text}`, on line {line}" }
+  }
+
+  @expect_equals_after(name)
+  file_names = replace(edit @names, Map())
+  @part = @parts.size
+  @part_names[name.text] = @parts.size
+
+  (description, form) = @read_form("`fault`, `all`, `any` or `at least`")
+  body = @add(name.at, none, description, form)
+  @parts.push(Part { name, names: replace(edit @names, file_names), body })
+  @part = none
+}
+
 fn Parser.read_definition(edit self) -> DefinitionId {
   name = @read_name("a name")
-  if not @input.eat_token("=") { fail @mistake("expected `=` after `{name.name}`") }
+  @expect_equals_after(name)
   @read_named(name)
 }
 
+fn Parser.expect_equals_after(edit self, name: Name) {
+  if not @input.eat_token("=") { fail @mistake("expected `=` after `{name.text}`") }
+}
+
 // Reads what follows `NAME =`.
-fn Parser.read_named(edit self, name: Reference) -> DefinitionId {
-  (description, form) = @read_form()
-  id = @add(Definition { at: name.at, name: name.name, description, form })
-  if @names.get(name.name) is some(other) {
+fn Parser.read_named(edit self, name: Name) -> DefinitionId {
+  (description, form) = if @eat_keyword("new") {
+    @read_instance()
+  } else {
+    @read_form("`fault`, `all`, `any`, `at least` or `new`")
+  }
+
+  id = @add(name.at, name.text, description, form)
+  if @names.get(name.text) is some(other) {
     other_at = @definitions[other].at
     fail Mistake {
       at: max(name.at, other_at),
-      message: "`{name.name}` is already defined on line {@line_of(min(name.at, other_at))}. "
+      message: "`{name.text}` is already defined on line {@line_of(min(name.at, other_at))}. "
         + "To share it, write just its name",
     }
   }
 
-  @names[name.name] = id
+  @names[name.text] = id
   id
 }
 
-fn Parser.read_form(edit self) -> (Text?, Form) {
+// Reads what follows `new`.
+fn Parser.read_instance(edit self) -> (Text?, Form) {
+  part = @read_name("a part's name")
+  (@read_description(), :instance(part))
+}
+
+// Reads a fault or a gate. `wanted` says what may come here, for the message if it's neither.
+fn Parser.read_form(edit self, wanted: Str) -> (Text?, Form) {
   if @eat_keyword("fault") { return (@read_description(), :fault) }
 
   at = @next_offset()
-  rule = @read_rule() else fail @mistake("expected `fault`, `all`, `any` or `at least`")
+  rule = @read_rule() else fail @mistake("expected {wanted}")
   @read_gate(at, rule)
 }
 
@@ -123,11 +170,15 @@ fn Parser.read_input(edit self) -> Input {
   at = @next_offset()
   if @read_rule() is some(rule) {
     (description, form) = @read_gate(at, rule)
-    return :defined(@add(Definition { at, name: none, description, form }))
+    return :defined(@add(at, none, description, form))
   }
 
   if @eat_keyword("fault") {
     fail Mistake { at, message: "a fault needs a name, as in `NAME = fault`" }
+  }
+
+  if @eat_keyword("new") {
+    fail Mistake { at, message: "an instance needs a name, as in `NAME = new PART`" }
   }
 
   name = @read_name("an input or `}`")
@@ -135,7 +186,7 @@ fn Parser.read_input(edit self) -> Input {
 }
 
 // `wanted` says what may come here, for the message if it's not a name.
-fn Parser.read_name(edit self, wanted: Str) -> Reference {
+fn Parser.read_name(edit self, wanted: Str) -> Name {
   at = @next_offset()
   name = @input.eat_word(name_bytes)
   if name.is_empty() { fail @mistake("expected {wanted}") }
@@ -143,7 +194,7 @@ fn Parser.read_name(edit self, wanted: Str) -> Reference {
     fail Mistake { at, message: "expected {wanted}, but `{name}` is a reserved word" }
   }
 
-  Reference { at, name }
+  Name { at, text: name }
 }
 
 // Returns none if no description begins here.
@@ -176,8 +227,14 @@ fn Parser.read_description(edit self) -> Text? {
   }
 }
 
-fn Parser.add(edit self, take definition: Definition) -> DefinitionId {
-  @definitions.push(definition)
+fn Parser.add(
+  edit self,
+  at: Size,
+  take name: Text?,
+  take description: Text?,
+  take form: Form,
+) -> DefinitionId {
+  @definitions.push(Definition { at, name, description, form, part: @part })
   @definitions.size - 1
 }
 

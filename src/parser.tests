@@ -16,17 +16,13 @@ test "gates nest, and an input is defined in place or named" {
       at: 44,
       name: none,
       description: none,
-      form: :gate(:all_of, [:named(Reference { at: 50, name: "a" })]),
+      form: :gate(:all_of, [:named(Name { at: 50, text: "a" })]),
     },
     Definition {
       at: 8,
       name: "top",
       description: "Top",
-      form: :gate(:at_least(2), [
-        :defined(0),
-        :defined(1),
-        :named(Reference { at: 54, name: "b" }),
-      ]),
+      form: :gate(:at_least(2), [:defined(0), :defined(1), :named(Name { at: 54, text: "b" })]),
     },
   ]
 }
@@ -55,7 +51,7 @@ expect refusal("outcome a = any \{\n a = fault }")
 
 expect refusal("outcome a fault") == "1:11: expected `=` after `a`"
 expect refusal("outcome all = fault") == "1:9: expected a name, but `all` is a reserved word"
-expect refusal("outcome a = b") == "1:13: expected `fault`, `all`, `any` or `at least`"
+expect refusal("outcome a = b") == "1:13: expected `fault`, `all`, `any`, `at least` or `new`"
 expect refusal("outcome a = any b") == "1:17: expected `\{` and the gate's inputs"
 expect refusal("outcome a = any \{ b") == "1:13: this gate has no closing `}`"
 expect refusal("outcome a = any \{ b; c }") == "1:20: expected an input or `}`"
@@ -73,6 +69,12 @@ expect refusal(`outcome a = fault "\n"`) == "1:20: write a backslash as `\\\\`"
 
 expect refusal("outcome a = fault \"\t\"")
   == "1:20: a description can't have a tab or a control character"
+
+expect refusal("part p = fault\npart p = fault") == "2:6: there's already a part `p`, on line 1"
+expect refusal("part p = new q") == "1:10: expected `fault`, `all`, `any` or `at least`"
+
+expect refusal(`outcome a = any { new p }`)
+  == "1:19: an instance needs a name, as in `NAME = new PART`"
 
 test "a gate's count has to be a number from 1 up" {
   count = each("0", "-1", "two", "", "99999999999999999999")

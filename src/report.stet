@@ -98,6 +98,7 @@ fn Report.entry_text(self, entry: Entry) -> Text {
   if entry.is_repeat {
     notes.push("shared, see {@outline.number(entry.event)}")
   } else {
+    if label.part is some(part) { notes.push("instance of {part}") }
     notes.push(match label.rule {
       none => "fault"
       some(:all_of) => "ALL of"

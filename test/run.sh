@@ -22,7 +22,7 @@ echo 'outcome top = all { any { s = fault, a = fault } any { s, b = fault } }' >
 expect_exit 0 "$PROGRAM" in
 expect_text out 'C1 s (1.1.1)'
 
-expect_exit 3 "$PROGRAM" in --max-work 80
+expect_exit 3 "$PROGRAM" in --max-work 100
 expect_text out 'CUT SHORT by the work limit'
 
 expect_exit 2 "$PROGRAM" missing
