@@ -21,8 +21,8 @@ type InstanceId = Size
 // One copy of a definition: the only one, or the one in an instance. Each site has one event.
 data Site { instance: InstanceId?, definition: DefinitionId }
 
-// `site` is where its `new` is.
-data Instance { site: Site, part: PartId, name: Text }
+// `site` is where its `new` is, and `arguments` has what each of its part's parameters stands for.
+data Instance { site: Site, part: PartId, name: Text, arguments: List<Site> }
 
 type Progress = begun | expanded(EventId)
 
@@ -65,8 +65,8 @@ fn Expander.event_at(edit self, site: Site, level: Size, edit budget: Budget) ->
   document = @document
   definition = document.definitions[site.definition]
   var body = site, part_name: Text? = none
-  if definition.form is :instance(part) {
-    instance = @instance_at(site, part, edit budget)
+  if definition.form is :instance(part, arguments) {
+    instance = @instance_at(site, part, arguments, edit budget)
     body = Site { instance, definition: document.parts[@instances[instance].part].body }
     part_name = part.text
   }
@@ -102,18 +102,29 @@ fn Expander.expand_body(edit self, body: Site, level: Size, edit budget: Budget)
 
       (:gate(Gate { needed: rule.needed(causes.size), inputs: causes }), rule)
     }
-    :instance(_) => panic("a part's body is a fault or a gate")
+    :instance(_, _) => panic("a part's body is a fault or a gate")
   }
 }
 
 // Returns what a name stands for, when it's read in the instance `within`, or outside any.
 fn Expander.site_of(self, within: InstanceId?, name: Name) -> Site {
-  definition = names.look_up(@document, within.map(id => @instances[id].part), name)
-  is_shared = @document.definitions[definition].part is none
-  Site { instance: if is_shared { none } else { within }, definition }
+  match names.look_up(@document, within.map(id => @instances[id].part), name) {
+    :definition(definition) => {
+      is_shared = @document.definitions[definition].part is none
+      Site { instance: if is_shared { none } else { within }, definition }
+    }
+    :parameter(index) =>
+      @instances[within else panic("only a part has parameters")].arguments[index]
+  }
 }
 
-fn Expander.instance_at(edit self, site: Site, part_name: Name, edit budget: Budget) -> InstanceId {
+fn Expander.instance_at(
+  edit self,
+  site: Site,
+  part_name: Name,
+  arguments: [Name],
+  edit budget: Budget,
+) -> InstanceId {
   part = names.look_up_part(@document, part_name)
   var outer = site.instance
   while outer is some(id) {
@@ -126,8 +137,9 @@ fn Expander.instance_at(edit self, site: Site, part_name: Name, edit budget: Bud
   }
 
   name = @name_of(site) else panic("an instance has a name")
-  budget.spend(steps_for(name.size))
-  @instances.push(Instance { site, part, name })
+  budget.spend(steps_for(name.size) + arguments.size)
+  given = arguments.map(argument => @site_of(site.instance, argument))
+  @instances.push(Instance { site, part, name, arguments: given })
   @instances.size - 1
 }
 

@@ -144,3 +144,40 @@ test "parts that double sixty times run out of work, and not of memory" {
 
   expect expand_text(text) fails OutOfWork {}
 }
+
+fn channels_on(first: Str, second: Str) -> Text {
+  combinations(
+    "outcome top = all \{ a = new channel({first}), b = new channel({second}) }" + `
+      part channel(supply) = any { inner = new board(supply) }
+      part board(power) = any { cpu = fault, power }
+      mains = fault
+      battery = fault
+      `
+  )
+}
+
+test "instances share a cause only if they're given the same one" {
+  expect channels_on("mains", "mains") == "a.inner.cpu+b.inner.cpu mains"
+  expect channels_on("mains", "battery")
+    == "a.inner.cpu+b.inner.cpu a.inner.cpu+battery b.inner.cpu+mains battery+mains"
+}
+
+expect refusal(`outcome top = new p part p(x) = any { x }`)
+  == "1:19: the part `p` takes 1 cause, but is given 0"
+
+expect refusal(`outcome top = new p(y) part p(x) = any { x }`)
+  == "1:21: `y` isn't defined. For a new fault, write `y = fault`"
+
+expect refusal(`outcome top = new p(top) part p(x) = any { x }`)
+  == "1:9: `top` is among its own causes"
+
+expect refusal(`outcome top = fault part p(x) = fault`) == "1:28: the part `p` never uses `x`"
+
+expect refusal(`outcome top = fault part p(x, x) = any { x }`)
+  == "1:31: `x` is defined twice in the part `p`"
+
+expect refusal(`outcome top = fault part p(x) = any { x = fault }`)
+  == "1:28: `x` is defined twice in the part `p`"
+
+expect refusal(`outcome x = fault part p(x) = any { x }`)
+  .starts_with("1:26: `x` is defined both in")

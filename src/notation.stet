@@ -20,12 +20,18 @@ pub data Document {
 }
 
 // A subtree that each instance gets its own copy of. `names` has the definitions inside it.
-pub data Part { name: Name, names: Map<Text, DefinitionId>, body: DefinitionId }
+// `parameters` stand for causes that each instance is given, such as the supply that it runs on.
+pub data Part {
+  name: Name,
+  parameters: List<Name>,
+  names: Map<Text, DefinitionId>,
+  body: DefinitionId,
+}
 
 // A part's body has no name, and a gate inside another gate needn't. `part` is the one it's in.
 pub data Definition { at: Size, name: Text?, description: Text?, form: Form, part: PartId? = none }
 
-pub type Form = fault | gate(Rule, List<Input>) | instance(part: Name)
+pub type Form = fault | gate(Rule, List<Input>) | instance(part: Name, arguments: List<Name>)
 pub type Rule = all_of | any_of | at_least(Size)
 pub type Input = defined(DefinitionId) | named(Name)
 pub data Name { at: Size, text: Text }
@@ -36,4 +42,8 @@ pub fn Rule.needed(self, input_count: Size) -> Size {
     :any_of => 1
     :at_least(count) => count
   }
+}
+
+pub fn Part.find_parameter(self, name: Str) -> Size? {
+  @parameters.find_where(parameter => parameter.text == name)
 }

@@ -65,6 +65,7 @@ fn Parser.read_part(edit self) {
     fail Mistake { at: name.at, message: "there's already a part `{name.text}`, on line {line}" }
   }
 
+  parameters = @read_parenthesized()
   @expect_equals_after(name)
   file_names = replace(edit @names, Map())
   @part = @parts.size
@@ -72,7 +73,7 @@ fn Parser.read_part(edit self) {
 
   (description, form) = @read_form("`fault`, `all`, `any` or `at least`")
   body = @add(name.at, none, description, form)
-  @parts.push(Part { name, names: replace(edit @names, file_names), body })
+  @parts.push(Part { name, parameters, names: replace(edit @names, file_names), body })
   @part = none
 }
 
@@ -111,7 +112,21 @@ fn Parser.read_named(edit self, name: Name) -> DefinitionId {
 // Reads what follows `new`.
 fn Parser.read_instance(edit self) -> (Text?, Form) {
   part = @read_name("a part's name")
-  (@read_description(), :instance(part))
+  arguments = @read_parenthesized()
+  (@read_description(), :instance(part, arguments))
+}
+
+// Reads a list such as `(a, b)`. One that's empty may be left out.
+fn Parser.read_parenthesized(edit self) -> List<Name> {
+  var names = List<Name>()
+  if not @input.eat_token("(") { return names }
+
+  while not @input.eat_token(")") {
+    names.push(@read_name("a name or `)`"))
+    _ = @input.eat_token(",")
+  }
+
+  names
 }
 
 // Reads a fault or a gate. `wanted` says what may come here, for the message if it's neither.
