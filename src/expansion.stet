@@ -2,7 +2,7 @@
 // in a part becomes one for each instance.
 import ./budget { Budget }
 import ./names
-import ./notation { DefinitionId, Document, Mistake, Name, PartId, Rule, max_levels }
+import ./notation { DefinitionId, Document, Mistake, PartId, Reference, Rule, max_levels }
 import ./tree { Event, EventId, Gate, Tree }
 
 // An event or an instance takes about as much time and memory as this many steps of the search.
@@ -21,8 +21,9 @@ type InstanceId = Size
 // One copy of a definition: the only one, or the one in an instance. Each site has one event.
 data Site { instance: InstanceId?, definition: DefinitionId }
 
-// `site` is where its `new` is, and `arguments` has what each of its part's parameters stands for.
-data Instance { site: Site, part: PartId, name: Text, arguments: List<Site> }
+// `site` is where its `new` is. Its arguments are only looked up when they're used, so that two
+// instances can each be given something inside the other.
+data Instance { site: Site, part: PartId, name: Text, arguments: read List<Reference> }
 
 type Progress = begun | expanded(EventId)
 
@@ -32,6 +33,7 @@ type Expander {
   labels: List<Label> = [],
   progress: Map<Site, Progress> = Map(),
   instances: List<Instance> = [],
+  instance_ids: Map<Site, InstanceId> = Map(),
 }
 
 pub fn expand(document: Document, edit budget: Budget) -> Expansion {
@@ -65,8 +67,8 @@ fn Expander.event_at(edit self, site: Site, level: Size, edit budget: Budget) ->
   document = @document
   definition = document.definitions[site.definition]
   var body = site, part_name: Text? = none
-  if definition.form is :instance(part, arguments) {
-    instance = @instance_at(site, part, arguments, edit budget)
+  if definition.form is :instance(part, _) {
+    instance = @instance_at(site, edit budget)
     body = Site { instance, definition: document.parts[@instances[instance].part].body }
     part_name = part.text
   }
@@ -94,7 +96,7 @@ fn Expander.expand_body(edit self, body: Site, level: Size, edit budget: Budget)
       for input in inputs {
         site = match input {
           :defined(definition) => Site { instance: body.instance, definition }
-          :named(name) => @site_of(body.instance, name)
+          :named(reference) => @site_of(body.instance, reference, edit budget)
         }
 
         causes.push(@event_at(site, level + 1, edit budget))
@@ -106,25 +108,43 @@ fn Expander.expand_body(edit self, body: Site, level: Size, edit budget: Budget)
   }
 }
 
-// Returns what a name stands for, when it's read in the instance `within`, or outside any.
-fn Expander.site_of(self, within: InstanceId?, name: Name) -> Site {
-  match names.look_up(@document, within.map(id => @instances[id].part), name) {
-    :definition(definition) => {
-      is_shared = @document.definitions[definition].part is none
-      Site { instance: if is_shared { none } else { within }, definition }
+// Returns what a reference stands for, when it's read in the instance `reader`, or outside any.
+fn Expander.site_of(
+  edit self,
+  reader: InstanceId?,
+  written: Reference,
+  edit budget: Budget,
+) -> Site {
+  document = @document
+  var within = reader, reference = written
+  loop {
+    budget.spend(1 + reference.inner.size)
+    match names.look_up(document, within.map(id => @instances[id].part), reference) {
+      :parameter(index) => {
+        instance = @instances[within else panic("only a part has parameters")]
+        reference = instance.arguments[index]
+        within = instance.site.instance
+      }
+      :definition(first, inner) => {
+        is_shared = document.definitions[first].part is none
+        var site = Site { instance: if is_shared { none } else { within }, definition: first }
+        for definition in inner {
+          site = Site { instance: @instance_at(site, edit budget), definition }
+        }
+
+        return site
+      }
     }
-    :parameter(index) =>
-      @instances[within else panic("only a part has parameters")].arguments[index]
   }
 }
 
-fn Expander.instance_at(
-  edit self,
-  site: Site,
-  part_name: Name,
-  arguments: [Name],
-  edit budget: Budget,
-) -> InstanceId {
+// Returns the same instance each time that it's asked for a site.
+fn Expander.instance_at(edit self, site: Site, edit budget: Budget) -> InstanceId {
+  if @instance_ids.get(site) is some(known) { return known }
+
+  document = @document
+  :instance(part_name, arguments) = document.definitions[site.definition].form
+    else panic("the caller has checked that this is an instance")
   part = names.look_up_part(@document, part_name)
   var outer = site.instance
   while outer is some(id) {
@@ -137,9 +157,9 @@ fn Expander.instance_at(
   }
 
   name = @name_of(site) else panic("an instance has a name")
-  budget.spend(steps_for(name.size) + arguments.size)
-  given = arguments.map(argument => @site_of(site.instance, argument))
-  @instances.push(Instance { site, part, name, arguments: given })
+  budget.spend(steps_for(name.size))
+  @instance_ids[site] = @instances.size
+  @instances.push(Instance { site, part, name, arguments })
   @instances.size - 1
 }
 

@@ -181,3 +181,31 @@ expect refusal(`outcome top = fault part p(x) = any { x = fault }`)
 
 expect refusal(`outcome x = fault part p(x) = any { x }`)
   .starts_with("1:26: `x` is defined both in")
+
+test "a dotted name is the very fault that's in the instance, whichever comes first" {
+  inputs = each("a.main.cpu, a = new channel", "a = new channel, a.main.cpu")
+  text = "outcome top = all \{ {inputs} }" + `
+    part channel = any { main = new board, wire = fault }
+    part board = any { cpu = fault }
+    `
+
+  expect combinations(text) == "a.main.cpu"
+}
+
+test "two instances can each depend on a fault in the other" {
+  text = `
+    outcome top = all { a = new monitor(b.clock), b = new monitor(a.clock) }
+    part monitor(other_clock) = any { cpu = fault, clock = fault, other_clock }
+    `
+
+  expect combinations(text) == "a.clock a.cpu+b.cpu b.clock"
+}
+
+expect refusal(`outcome top = any { a = fault, a.b }`)
+  == "1:34: a dot can only follow an instance's name"
+
+expect refusal(`outcome top = any { a = new p, a.top } part p = fault`)
+  == "1:34: the part `p` doesn't define `top`"
+
+expect refusal(`outcome top = fault part p(x) = any { x.y }`)
+  == "1:39: `x` is a parameter, so a dot can't follow it"

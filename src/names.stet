@@ -1,18 +1,37 @@
 // Says what each name in a document stands for.
-import ./notation { DefinitionId, Document, Form, Mistake, Name, Part, PartId }
+import ./notation { DefinitionId, Document, Form, Mistake, Name, Part, PartId, Reference }
 
-// A parameter is known by its position in its part's list.
-pub type Meaning = definition(DefinitionId) | parameter(Size)
+pub type Meaning =
+  | definition(first: DefinitionId, inner: List<DefinitionId>)  // One for each name in a reference.
+  | parameter(Size)                                             // Its position in its part's list.
 
-// Looks up a name that's written in the part `within`, or outside any.
-pub fn look_up(document: Document, within: PartId?, name: Name) -> Meaning {
-  if within is some(id) {
-    part = document.parts[id]
-    if part.names.get(name.text) is some(own) { return :definition(own) }
-    if part.find_parameter(name.text) is some(index) { return :parameter(index) }
+// Looks up a reference that's written in the part `within`, or outside any.
+pub fn look_up(document: Document, within: PartId?, reference: Reference) -> Meaning {
+  name = reference.first
+  if within is some(part) and document.parts[part].find_parameter(name.text) is some(index) {
+    if not reference.inner.is_empty() {
+      fail Mistake {
+        at: name.at,
+        message: "`{name.text}` is a parameter, so a dot can't follow it",
+      }
+    }
+
+    return :parameter(index)
   }
 
-  if document.names.get(name.text) is some(shared) { return :definition(shared) }
+  first = look_up_definition(document, within, name)
+  var inner = List<DefinitionId>()
+  for inner_name in reference.inner {
+    outer = inner.last() else first
+    inner.push(look_up_inside(document, outer, inner_name))
+  }
+
+  :definition(first, inner)
+}
+
+fn look_up_definition(document: Document, within: PartId?, name: Name) -> DefinitionId {
+  if within is some(part) and document.parts[part].names.get(name.text) is some(own) { return own }
+  if document.names.get(name.text) is some(shared) { return shared }
 
   message = if document.part_names.has(name.text) {
     "`{name.text}` is a part. For an instance of it, write `NAME = new {name.text}`"
@@ -21,6 +40,16 @@ pub fn look_up(document: Document, within: PartId?, name: Name) -> Meaning {
   }
 
   fail Mistake { at: name.at, message }
+}
+
+fn look_up_inside(document: Document, outer: DefinitionId, name: Name) -> DefinitionId {
+  :instance(part, _) = document.definitions[outer].form
+    else fail Mistake { at: name.at, message: "a dot can only follow an instance's name" }
+
+  document.parts[look_up_part(document, part)].names.get(name.text) else fail Mistake {
+    at: name.at,
+    message: "the part `{part.text}` doesn't define `{name.text}`",
+  }
 }
 
 pub fn look_up_part(document: Document, name: Name) -> PartId {
@@ -38,8 +67,8 @@ pub fn check(document: Document) {
       check_instance(document, part, arguments.size)
     }
 
-    for name in names_in(definition.form) {
-      if look_up(document, definition.part, name) is :parameter(index) {
+    for reference in references_in(definition.form) {
+      if look_up(document, definition.part, reference) is :parameter(index) {
         _ = used_parameters.add((definition.part, index))
       }
     }
@@ -58,10 +87,11 @@ pub fn check(document: Document) {
   }
 }
 
-fn names_in(form: Form) -> List<Name> {
+fn references_in(form: Form) -> List<Reference> {
   match form {
     :fault => []
-    :gate(_, inputs) => inputs.filter_map(input => if input is :named(name) { name } else { none })
+    :gate(_, inputs) =>
+      inputs.filter_map(input => if input is :named(named) { named } else { none })
     :instance(_, arguments) => arguments
   }
 }

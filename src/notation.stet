@@ -31,10 +31,13 @@ pub data Part {
 // A part's body has no name, and a gate inside another gate needn't. `part` is the one it's in.
 pub data Definition { at: Size, name: Text?, description: Text?, form: Form, part: PartId? = none }
 
-pub type Form = fault | gate(Rule, List<Input>) | instance(part: Name, arguments: List<Name>)
+pub type Form = fault | gate(Rule, List<Input>) | instance(part: Name, arguments: List<Reference>)
 pub type Rule = all_of | any_of | at_least(Size)
-pub type Input = defined(DefinitionId) | named(Name)
+pub type Input = defined(DefinitionId) | named(Reference)
 pub data Name { at: Size, text: Text }
+
+// In `primary.board.cpu`, `inner` has the last two names. Each is inside the instance before it.
+pub data Reference { first: Name, inner: List<Name> = [] }
 
 pub fn Rule.needed(self, input_count: Size) -> Size {
   match self {

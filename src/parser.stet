@@ -1,7 +1,8 @@
 // Reads the notation. README.md has its grammar.
 import scan
 import ./notation {
-  Definition, DefinitionId, Document, Form, Input, Mistake, Name, Part, PartId, Rule, max_levels,
+  Definition, DefinitionId, Document, Form, Input, Mistake, Name, Part, PartId, Reference, Rule,
+  max_levels,
 }
 
 const name_bytes = ascii_set_where(c => c is 'a'..='z' | 'A'..='Z' | '0'..='9' | '_' | '-')
@@ -65,7 +66,14 @@ fn Parser.read_part(edit self) {
     fail Mistake { at: name.at, message: "there's already a part `{name.text}`, on line {line}" }
   }
 
-  parameters = @read_parenthesized()
+  parameters = @read_parenthesized().map(parameter => {
+    if not parameter.inner.is_empty() {
+      fail Mistake { at: parameter.first.at, message: "a parameter's name can't have a dot" }
+    }
+
+    parameter.first
+  })
+
   @expect_equals_after(name)
   file_names = replace(edit @names, Map())
   @part = @parts.size
@@ -117,16 +125,23 @@ fn Parser.read_instance(edit self) -> (Text?, Form) {
 }
 
 // Reads a list such as `(a, b)`. One that's empty may be left out.
-fn Parser.read_parenthesized(edit self) -> List<Name> {
-  var names = List<Name>()
-  if not @input.eat_token("(") { return names }
+fn Parser.read_parenthesized(edit self) -> List<Reference> {
+  var references = List<Reference>()
+  if not @input.eat_token("(") { return references }
 
   while not @input.eat_token(")") {
-    names.push(@read_name("a name or `)`"))
+    references.push(@read_reference(@read_name("a name or `)`")))
     _ = @input.eat_token(",")
   }
 
-  names
+  references
+}
+
+// Reads any dotted names that follow `first`.
+fn Parser.read_reference(edit self, first: Name) -> Reference {
+  var inner = List<Name>()
+  while @input.eat(".") { inner.push(@read_name("a name after the dot")) }
+  Reference { first, inner }
 }
 
 // Reads a fault or a gate. `wanted` says what may come here, for the message if it's neither.
@@ -197,7 +212,7 @@ fn Parser.read_input(edit self) -> Input {
   }
 
   name = @read_name("an input or `}`")
-  if @input.eat_token("=") { :defined(@read_named(name)) } else { :named(name) }
+  if @input.eat_token("=") { :defined(@read_named(name)) } else { :named(@read_reference(name)) }
 }
 
 // `wanted` says what may come here, for the message if it's not a name.

@@ -16,13 +16,17 @@ test "gates nest, and an input is defined in place or named" {
       at: 44,
       name: none,
       description: none,
-      form: :gate(:all_of, [:named(Name { at: 50, text: "a" })]),
+      form: :gate(:all_of, [:named(Reference { first: Name { at: 50, text: "a" } })]),
     },
     Definition {
       at: 8,
       name: "top",
       description: "Top",
-      form: :gate(:at_least(2), [:defined(0), :defined(1), :named(Name { at: 54, text: "b" })]),
+      form: :gate(:at_least(2), [
+        :defined(0),
+        :defined(1),
+        :named(Reference { first: Name { at: 54, text: "b" } }),
+      ]),
     },
   ]
 }
@@ -75,6 +79,9 @@ expect refusal("part p = new q") == "1:10: expected `fault`, `all`, `any` or `at
 
 expect refusal(`outcome a = any { new p }`)
   == "1:19: an instance needs a name, as in `NAME = new PART`"
+
+expect refusal("part p(a.b) = fault") == "1:8: a parameter's name can't have a dot"
+expect refusal(`outcome a = any { b. }`) == "1:22: expected a name after the dot"
 
 test "a gate's count has to be a number from 1 up" {
   count = each("0", "-1", "two", "", "99999999999999999999")
