@@ -36,8 +36,8 @@ fn analyze(text: Str, options: Options) -> Exit {
   limits = report.Limits { max_size: options.max_size, max_work: options.max_work }
   var exit = Exit.done
   io.with_stdout(add => {
-    ending = report.write(document, limits, line => add("{line}\n"))
-    if ending is :work_limit { exit = :out_of_work }
+    work = report.write(document, limits, line => add("{line}\n"))
+    if work is :ran_out { exit = :out_of_work }
   })
 
   exit

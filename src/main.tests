@@ -22,6 +22,7 @@ test "a whole report, from a file or from standard input" with scenarios {
 
     Single faults: 1
       C1 supply: The 5 V rail fails (1.1.2)
+       ! Common cause: supply is behind 1.1 and 1.2, which gate 1 counts as separate.
 
     Combinations of 2 faults: 1
       C2 speaker: Open coil (1.1.1)
@@ -91,6 +92,19 @@ test "wherever the work runs out, the report and the exit code say so" with scen
       "Not even the search for single faults finished: raise --max-work.",
       "The list is whole up to 1 fault. Larger combinations may exist: raise --max-work.",
     ]
+  })
+}
+
+test "a report says where it stopped tracing common causes" with scenarios {
+  // The search finds these 1,600 combinations together, but each has to be traced by itself.
+  faults = List.filled_by(40, n => "f{n} = fault").join(" ")
+  input = `outcome top = all { s = fault, s, a = new p, b = new p } part p = any { ` + faults + "}"
+  with_tool(() => {
+    result = run_command("--max-work 20000", input: input)
+    expect result.exit_code == 3 and result.stdout.contains("The search is complete.")
+    traced = result.stdout.count("! Common cause")
+    expect 0 < traced < 1_600 and result.stdout.contains("Combinations of 3 faults: 1,600")
+    expect result.stdout.contains("CUT SHORT by the work limit, from C{traced + 1} on")
   })
 }
 

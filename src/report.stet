@@ -1,32 +1,53 @@
 // Writes the report for the design review.
 import ./budget { Budget, OutOfWork }
+import ./common_causes { CommonCause }
 import ./expansion { Expansion, Label }
-import ./families { Combination }
 import ./notation { Document }
 import ./outline { Entry, Outline }
-import ./search { Ending, Findings, MaxSize }
+import ./search { Findings, MaxSize }
 
 pub data Limits { max_size: MaxSize, max_work: Size }
 
-type Report { expansion: Expansion, findings: Findings, outline: Outline }
+// The combinations are in order of size. `traced` has the common causes of each, or of the first
+// ones if that work ran out.
+type Report {
+  expansion: Expansion,
+  findings: Findings,
+  traced: List<List<CommonCause>>,
+  outline: Outline,
+}
+
+pub type Work = enough | ran_out
 
 // Analyzes the document, and passes each line of its report to `print`. If the document has a
 // mistake, it fails before it prints anything.
-pub fn write<E>(document: Document, limits: Limits, print: fn(Str) fails E) -> Ending {
+pub fn write<E>(document: Document, limits: Limits, print: fn(Str) fails E) -> Work {
   var budget = Budget { steps: limits.max_work }
   expanded = expansion.expand(document, edit budget) catch OutOfWork(_) {
     print(work_limit_line(limits))
     print("The tree is too large to expand, so nothing was searched. Raise --max-work.")
-    return :work_limit
+    return :ran_out
   }
 
-  findings = search.search(expanded.tree, limits.max_size, edit budget)
-  report = Report { outline: Outline(expanded.tree), expansion: expanded, findings }
+  var findings = search.search(expanded.tree, limits.max_size, edit budget)
+  findings.combinations.sort_by_int(combination => combination.size)
+
+  // Tracing has its own allowance, so that what a stopped search did find is still explained.
+  budget = Budget { steps: limits.max_work }
+  traced = common_causes.trace(expanded.tree, findings.combinations, edit budget)
+
+  report = Report { outline: Outline(expanded.tree), expansion: expanded, findings, traced }
   report.write_summary(limits, print)
   report.write_combinations(print)
   report.write_outline(print)
-  report.findings.ending
+  if report.findings.ending is :work_limit or not report.is_fully_traced() {
+    :ran_out
+  } else {
+    :enough
+  }
 }
+
+fn Report.is_fully_traced(self) -> Bool { @traced.size == @findings.combinations.size }
 
 fn Report.write_summary<E>(self, limits: Limits, print: fn(Str) fails E) {
   tree = @expansion.tree
@@ -55,6 +76,12 @@ fn Report.write_summary<E>(self, limits: Limits, print: fn(Str) fails E) {
       }
     }
   }
+
+  if not @is_fully_traced() {
+    print(
+      "Tracing common causes was CUT SHORT by the work limit, from C{@traced.size + 1} on: raise --max-work."
+    )
+  }
 }
 
 fn work_limit_line(limits: Limits) -> Text {
@@ -63,25 +90,36 @@ fn work_limit_line(limits: Limits) -> Text {
 
 // Every size that was covered gets a heading, since "none" is what a review hopes to record.
 fn Report.write_combinations<E>(self, print: fn(Str) fails E) {
-  var number = 0
+  var start = 0
   for size in 1..=@findings.covered_size {
-    count = @findings.combinations.count(combination => combination.size == size)
+    end = @findings.combinations.partition_point(combination => combination.size <= size)
     heading = if size == 1 { "Single faults" } else { "Combinations of {size} faults" }
     print("")
-    print("{heading}: {if count == 0 { "none" } else { count.with_commas() }}")
-    for combination in @findings.combinations {
-      if combination.size != size { continue }
-      number += 1
-      @write_combination("C{number}", combination, print)
-    }
+    print("{heading}: {if end == start { "none" } else { (end - start).with_commas() }}")
+    for index in start..end { @write_combination(index, print) }
+    start = end
   }
 }
 
-fn Report.write_combination<E>(self, tag: Str, combination: Combination, print: fn(Str) fails E) {
-  for index, fault in combination {
-    margin = if index == 0 { tag } else { "+".pad_start(tag.size) }
+fn Report.write_combination<E>(self, index: Size, print: fn(Str) fails E) {
+  tag = "C{index + 1}"
+  for position, fault in @findings.combinations[index] {
+    margin = if position == 0 { tag } else { "+".pad_start(tag.size) }
     print("  {margin} {title(@expansion.labels[fault])} ({@outline.number(fault)})")
   }
+
+  causes = @traced.get(index) else return
+  for cause in causes {
+    print("  {"!".pad_start(tag.size)} {@common_cause_text(cause)}")
+  }
+}
+
+fn Report.common_cause_text(self, cause: CommonCause) -> Text {
+  fault = @expansion.labels[cause.fault].name else panic("a fault has a name")
+  gate = @outline.number(cause.gate)
+  var inputs = cause.inputs.map(index => "{gate}.{index + 1}")
+  last = inputs.pop() else panic("a common cause has several inputs")
+  "Common cause: {fault} is behind {inputs.join(", ")} and {last}, which gate {gate} counts as separate."
 }
 
 fn Report.write_outline<E>(self, print: fn(Str) fails E) {

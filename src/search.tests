@@ -1,7 +1,4 @@
-import random
-import ./tree { Event, EventId }
-
-fn gate(needed: Size, inputs: [EventId]) -> Event { :gate(Gate { needed, inputs }) }
+import ./model { gate, random_tree }
 
 fn search_with(tree: Tree, max_size: MaxSize, steps: Size = 10_000_000) -> Findings {
   var budget = Budget { steps }
@@ -33,51 +30,6 @@ test "an input that's listed twice counts twice" {
   expect search_with(tree, 3).combinations == [[0]]
 }
 
-// Has up to 9 faults, which are mixed in among gates that share them heavily.
-fn random_tree(seed: u32) -> Tree {
-  var rng = random.new(seed), events: List<Event> = [:fault], fault_count = 1
-  for _ in 0..4 + rng.below(18) {
-    if fault_count < 9 and rng.below(events.size) < 5 {
-      events.push(:fault)
-      fault_count += 1
-    } else {
-      inputs: List<EventId> = List.filled_by(1 + rng.below(5), _ => rng.below(events.size))
-      events.push(gate(1 + rng.below(inputs.size), inputs))
-    }
-  }
-
-  inputs: List<EventId> = List.filled_by(4, back => events.size - 1 - back)
-  events.push(gate(1 + rng.below(4), inputs))
-  Tree { events }
-}
-
-fn model_causes(tree: Tree, faults: [EventId]) -> Bool {
-  var occurred = List<Bool>()
-  for id, event in tree.events {
-    occurs = match event {
-      :fault => faults.has(id)
-      :gate(gate) => gate.inputs.count(input => occurred[input]) >= gate.needed
-    }
-
-    occurred.push(occurs)
-  }
-
-  occurred[occurred.size - 1]
-}
-
-// Tries every set of faults, and keeps those that cause the outcome with none to spare.
-fn model_combinations(tree: Tree) -> List<Combination> {
-  var sets: List<Combination> = [[]]
-  for id, event in tree.events {
-    if event is :fault { sets = sets + sets.map(set => set + [id]) }
-  }
-
-  sets.filter(set => {
-    model_causes(tree, set)
-      and set.all(spare => not model_causes(tree, set.filter(fault => fault != spare)))
-  })
-}
-
 fn expect_honest(findings: Findings, all: [Combination], max_size: MaxSize) {
   expect findings.combinations.sorted()
     == all.filter(combination => combination.size <= findings.covered_size).sorted()
@@ -93,7 +45,7 @@ fn expect_honest(findings: Findings, all: [Combination], max_size: MaxSize) {
 
 test "the search agrees with trying every set of faults" (seed: u32) {
   tree = random_tree(seed)
-  all = model_combinations(tree)
+  all = model.combinations(tree)
   for max_size in 1..=9 {
     findings = search_with(tree, max_size)
     expect_honest(findings, all, max_size)
@@ -105,6 +57,6 @@ test "the search agrees with trying every set of faults" (seed: u32) {
 
 test "wherever the work runs out, the sizes that it covered are whole" (seed: u32) {
   tree = random_tree(seed)
-  all = model_combinations(tree)
+  all = model.combinations(tree)
   for power in 0..14 { expect_honest(search_with(tree, 9, 1 << power), all, 9) }
 }

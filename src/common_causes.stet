@@ -1,0 +1,103 @@
+// Finds where one fault of a combination defeats safeguards that were meant to be independent.
+import ./budget { Budget, OutOfWork }
+import ./families { Combination }
+import ./tree { EventId, Gate, Tree }
+
+// The gate needs several inputs, and the combination sets it off. Without `fault`, it wouldn't
+// occur, and nor would the two or more inputs at these positions.
+pub data CommonCause { fault: EventId, gate: EventId, inputs: List<Size> }
+
+type Tracer {
+  tree: read Tree,
+  parents: List<List<EventId>>,
+  has_several_paths: List<Bool>,  // To the outcome. No other fault can be a common cause.
+}
+
+// For each gate that some faults reach, this has how many of its inputs occur.
+type Effects { faults: List<EventId>, counts: Map<EventId, Size> }
+
+// Returns each combination's common causes. If the work runs out, that's just the first ones'.
+pub fn trace(
+  tree: Tree,
+  combinations: [Combination],
+  edit budget: Budget,
+) -> List<List<CommonCause>> {
+  tracer = Tracer(tree)
+  var traced = List<List<CommonCause>>()
+  for combination in combinations {
+    causes = tracer.common_causes(combination, edit budget) catch OutOfWork(_) { break }
+    traced.push(causes)
+  }
+
+  traced
+}
+
+fn Tracer.new(tree: Tree) -> Tracer {
+  var parents = List.filled(tree.events.size, List<EventId>())
+  var has_several_paths = List.filled(tree.events.size, false)
+  for id, event in reverse tree.events {
+    :gate(gate) = event else continue
+    for input in gate.inputs {
+      parents[input].push(id)
+      if parents[input].size > 1 or has_several_paths[id] { has_several_paths[input] = true }
+    }
+  }
+
+  Tracer { tree, parents, has_several_paths }
+}
+
+fn Tracer.common_causes(self, combination: Combination, edit budget: Budget) -> List<CommonCause> {
+  var found = List<CommonCause>()
+  suspects = combination.filter(fault => @has_several_paths[fault])
+  if suspects.is_empty() { return found }
+
+  with_all = @effects(combination, edit budget)
+  for fault in suspects {
+    without = @effects(combination.filter(other => other != fault), edit budget)
+    for id, count in with_all.counts {
+      budget.spend(1)
+      gate = @gate(id)
+      left = without.count(id)
+      if gate.needed < 2 or count - left < 2 or not left < gate.needed <= count { continue }
+
+      budget.spend(gate.inputs.size)
+      var inputs = List<Size>()
+      for index, input in gate.inputs {
+        if @occurs(input, with_all) and not @occurs(input, without) { inputs.push(index) }
+      }
+
+      found.push(CommonCause { fault, gate: id, inputs })
+    }
+  }
+
+  found.sorted_by(cause => (cause.fault, cause.gate))
+}
+
+// Works upward from the faults, so that it only visits the gates that they reach.
+fn Tracer.effects(self, faults: [EventId], edit budget: Budget) -> Effects {
+  var counts = Map<EventId, Size>(), pending = copy faults
+  while pending.pop() is some(event) {
+    budget.spend(1 + @parents[event].size)
+    for parent in @parents[event] {
+      edit count = counts.get_or_insert(parent, 0)
+      count += 1
+      if count == @gate(parent).needed { pending.push(parent) }
+    }
+  }
+
+  Effects { faults, counts }
+}
+
+fn Effects.count(self, gate: EventId) -> Size { @counts.get(gate) else 0 }
+
+fn Tracer.occurs(self, id: EventId, effects: Effects) -> Bool {
+  match @tree.events[id] {
+    :fault => effects.faults.has(id)
+    :gate(gate) => effects.count(id) >= gate.needed
+  }
+}
+
+fn Tracer.gate(self, id: EventId) -> read Gate {
+  :gate(gate) = @tree.events[id] else panic("only a gate has inputs")
+  gate
+}

@@ -1,0 +1,53 @@
+// Random trees, and slow, plain answers about them that use none of the program's code.
+import random
+import ./families { Combination }
+import ./tree { Event, EventId, Gate, Tree }
+
+pub fn gate(needed: Size, inputs: [EventId]) -> Event { :gate(Gate { needed, inputs }) }
+
+// Has up to 9 faults, which are mixed in among gates that share them heavily.
+pub fn random_tree(seed: u32) -> Tree {
+  var rng = random.new(seed), events: List<Event> = [:fault], fault_count = 1
+  for _ in 0..4 + rng.below(18) {
+    if fault_count < 9 and rng.below(events.size) < 5 {
+      events.push(:fault)
+      fault_count += 1
+    } else {
+      inputs: List<EventId> = List.filled_by(1 + rng.below(5), _ => rng.below(events.size))
+      events.push(gate(1 + rng.below(inputs.size), inputs))
+    }
+  }
+
+  inputs: List<EventId> = List.filled_by(4, back => events.size - 1 - back)
+  events.push(gate(1 + rng.below(4), inputs))
+  Tree { events }
+}
+
+// Returns whether each event occurs.
+pub fn occurrences(tree: Tree, faults: [EventId]) -> List<Bool> {
+  var occurred = List<Bool>()
+  for id, event in tree.events {
+    occurs = match event {
+      :fault => faults.has(id)
+      :gate(gate) => gate.inputs.count(input => occurred[input]) >= gate.needed
+    }
+
+    occurred.push(occurs)
+  }
+
+  occurred
+}
+
+fn causes(tree: Tree, faults: [EventId]) -> Bool { occurrences(tree, faults)[tree.events.size - 1] }
+
+// Tries every set of faults, and keeps those that cause the outcome with none to spare.
+pub fn combinations(tree: Tree) -> List<Combination> {
+  var sets: List<Combination> = [[]]
+  for id, event in tree.events {
+    if event is :fault { sets = sets + sets.map(set => set + [id]) }
+  }
+
+  sets.filter(set => {
+    causes(tree, set) and set.all(spare => not causes(tree, set.filter(fault => fault != spare)))
+  })
+}
