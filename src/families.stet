@@ -47,6 +47,9 @@ pub fn Families.single(edit self, fault: EventId) -> Family {
   @join(fault, never_occurs, always_occurs)
 }
 
+// The two constant families count as having a fault past all the others.
+pub fn Families.lowest_fault(self, family: Family) -> EventId { @nodes[family].fault }
+
 pub fn Families.either(edit self, a: Family, b: Family, edit budget: Budget) -> Family {
   @apply(:either(a, b), edit budget)
 }

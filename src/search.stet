@@ -55,13 +55,21 @@ fn gate_family(
   var at_least = List.filled(gate.needed + 1, never_occurs)
   at_least[0] = always_occurs
 
-  // Later inputs tend to have later faults, and it's quickest to add to the front of a family.
-  for remaining, input in reverse gate.inputs {
+  // Adding to the front of a family is quickest, so start with the inputs that have the last
+  // faults.
+  inputs =
+    gate.inputs.map(input => causes[input]).sorted_by(family => families.lowest_fault(family))
+  for remaining, input in reverse inputs {
     // A lower count can't reach the gate's any more, and a higher one hasn't been reached yet.
     lowest = max(gate.needed - remaining, 1)
-    highest = min(gate.inputs.size - remaining, gate.needed)
+    highest = min(inputs.size - remaining, gate.needed)
     for count in reverse lowest..highest + 1 {
-      with_input = families.both(causes[input], at_least[count - 1], size, edit budget)
+      with_input = if count == 1 {
+        input
+      } else {
+        families.both(input, at_least[count - 1], size, edit budget)
+      }
+
       at_least[count] = families.either(with_input, at_least[count], edit budget)
     }
   }

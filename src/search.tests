@@ -1,4 +1,5 @@
 import ./model { gate, random_tree }
+import ./tree { Event }
 
 fn search_with(tree: Tree, max_size: MaxSize, steps: Size = 10_000_000) -> Findings {
   var budget = Budget { steps }
@@ -28,6 +29,16 @@ test "with no work allowed, nothing is covered" {
 test "an input that's listed twice counts twice" {
   tree = Tree { events: [:fault, :fault, gate(2, [0, 0, 1])] }
   expect search_with(tree, 3).combinations == [[0]]
+}
+
+test "the order of a wide gate's inputs doesn't make it slow" {
+  rising: List<Size> = List.filled_by(5_000, id => id)
+  tree = Tree {
+    events: List.filled(5_000, Event.fault) + [gate(1, each(rising, rising.reversed()))],
+  }
+
+  findings = search_with(tree, 1, 100_000)
+  expect findings.ending == :complete and findings.combinations.size == 5_000
 }
 
 fn expect_honest(findings: Findings, all: [Combination], max_size: MaxSize) {
