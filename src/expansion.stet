@@ -42,6 +42,8 @@ pub fn expand(document: Document, edit budget: Budget) -> Expansion {
   var expander = Expander { document }
   _ = expander.event_at(Site { instance: none, definition: document.outcome }, 1, edit budget)
   unused = expander.unused()
+
+  // allow(slow-guard): the tree's rule is checked once, in one pass.
   Expansion { tree: Tree { events: take expander.events }, labels: take expander.labels, unused }
 }
 

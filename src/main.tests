@@ -1,4 +1,5 @@
 // These tests run the real main on a simulated machine.
+import tasks
 import server/scenarios { CommandResult, run_command, write_file }
 
 const alarm = `
@@ -133,6 +134,38 @@ test "unreadable input and bad options exit with 2" with scenarios {
     for options in ["--max-size 0", "--max-size two", "--max-work -1"] {
       result = run_command("alarm.ft {options}")
       expect result.exit_code == 2 and result.stdout.is_empty()
+    }
+  })
+}
+
+const pump: [u8] = embed "../examples/pump.ft"
+
+test "the example's shared clock is its only single fault" with scenarios {
+  with_tool(() => {
+    write_file("pump.ft", pump)
+    printed = run_command("pump.ft --max-size 4").stdout
+    expect printed.contains("The search is complete.")
+    expect printed.contains("Single faults: 1\n  C1 clock: ")
+    expect printed.contains("Combinations of 2 faults: none")
+    expect printed.contains("Combinations of 3 faults: 5\n")
+    expect printed.contains("Combinations of 4 faults: 12\n")
+  })
+}
+
+// Changes one byte of the example, or cuts it off there.
+test "damaged input gives a report or a mistake, and never a crash or a hang" (
+  position: u16,
+  new_byte: u8?,
+) {
+  var input = copy pump
+  index = Int(position) * 7 % input.size
+  if new_byte is some(byte) { input[index] = byte } else { input.truncate(index) }
+  text = input.utf8_lossy()
+  _ = tasks.isolated(limits: tasks.Limits { cpu: :total(5s), memory: 1 << 28 }, () => {
+    limits = report.Limits { max_size: 4, max_work: 100_000 }
+    var lines = 0
+    _ = report.write(parser.parse(text), limits, _ => lines += 1) catch Mistake(mistake) {
+      expect lines == 0 and mistake.at <= text.size
     }
   })
 }

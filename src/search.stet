@@ -3,7 +3,7 @@ import ./budget { Budget, OutOfWork }
 import ./families { Combination, Families, Family, always_occurs, never_occurs }
 import ./tree { Gate, Tree }
 
-pub type MaxSize = Size where it >= 1, "must be at least 1"
+pub type MaxSize = Int where it >= 1
 
 // Why the search ended.
 pub type Ending = complete | size_limit | work_limit
@@ -24,7 +24,7 @@ pub fn search(tree: Tree, max_size: MaxSize, edit budget: Budget) -> Findings {
   findings
 }
 
-fn search_up_to(tree: Tree, size: MaxSize, edit budget: Budget) -> Findings {
+fn search_up_to(tree: Tree, size: Size, edit budget: Budget) -> Findings {
   var families = Families.new(tree.events.size), causes = List<Family>()
   for id, event in tree.events {
     budget.spend(1)
@@ -48,7 +48,7 @@ fn gate_family(
   edit families: Families,
   gate: Gate,
   causes: [Family],
-  size: MaxSize,
+  size: Size,
   edit budget: Budget,
 ) -> Family {
   // at_least[n] has the ways for n of the inputs so far to occur.

@@ -1,0 +1,42 @@
+#!/bin/sh
+# Runs the built program, $PROGRAM, on very wide, deep and explosive trees, at its default limits.
+set -eu
+
+# Runs the program on the file `in`, and checks its exit code and a line of its report.
+expect_report() {
+  code=0
+  "$PROGRAM" in > out || code=$?
+  [ "$code" = "$1" ] || { echo "expected exit code $1 for '$2', but got $code"; exit 1; }
+  grep -qF -- "$2" out || { echo "expected '$2', but got: $(head out)"; exit 1; }
+}
+
+faults() { seq "$1" | sed 's/.*/f& = fault/'; }
+
+{ echo 'outcome top = any {'; faults 200000; echo '}'; } > in
+expect_report 0 'Single faults: 200,000'
+
+{ echo 'outcome top = at least 3 {'; faults 100; echo '}'; } > in
+expect_report 0 'Combinations of 3 faults: 161,700'
+
+# The billion triples are too many to list, but the shared clock is still found.
+{
+  echo 'outcome top = all { a = new channel, b = new channel, c = new channel }'
+  echo 'clock = fault part channel = any { clock'; faults 1000; echo '}'
+} > in
+expect_report 3 'The list is whole up to 2 faults.'
+expect_report 3 'Common cause: clock is behind 1.1, 1.2 and 1.3'
+
+# This has as many levels as a tree may.
+{
+  printf 'outcome '
+  seq 999 | awk '{ print "n" $1 " = any { f" $1 " = fault, n" $1 + 1 " }" }'
+  echo 'n1000 = fault'
+} > in
+expect_report 0 'Single faults: 1,000'
+
+# This stands for 2^60 faults.
+{
+  echo 'outcome top = new p1 part p61 = fault'
+  seq 60 | awk '{ print "part p" $1 " = any { a = new p" $1 + 1 ", b = new p" $1 + 1 " }" }'
+} > in
+expect_report 3 'The tree is too large to expand'
