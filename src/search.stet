@@ -1,7 +1,10 @@
 // Finds the smallest combinations of faults that cause a tree's outcome.
 import ./budget { Budget, OutOfWork }
-import ./families { Combination, Families, Family, always_occurs, never_occurs }
-import ./tree { Gate, Tree }
+import ./families {
+  Combination, Families, Family, Scenario, always_occurs, any_scenario, full_match_is_alone,
+  never_occurs,
+}
+import ./tree { Event, EventId, Gate, Tree, is_among, occurrences }
 
 pub type MaxSize = Int where it >= 1
 
@@ -12,11 +15,56 @@ pub type Ending = complete | size_limit | work_limit
 // the search is complete, there are no larger ones.
 pub data Findings { combinations: List<Combination>, covered_size: Size, ending: Ending }
 
+// If some faults cause the outcome, a listed combination is among them, unless there are more of
+// them than the findings say that they cover.
+pub spec fn misses_nothing(findings: Findings, tree: Tree, faults: [EventId]) -> Bool {
+  is_covered = findings.ending is :complete or faults.size <= findings.covered_size
+  if is_covered and tree.is_caused_by(faults) {
+    findings.combinations.any(listed => is_among(listed, faults))
+  }
+}
+
+// Whenever all of a listed combination's faults occur, so does the outcome.
+pub spec fn invents_nothing(findings: Findings, tree: Tree, faults: [EventId]) -> Bool {
+  every listed in findings.combinations {
+    if is_among(listed, faults) {
+      tree.is_caused_by(faults) and listed.size <= findings.covered_size
+    }
+  }
+}
+
+// A listed combination contains itself, and no other entry of the list.
+pub spec fn repeats_nothing(findings: Findings, faults: [EventId]) -> Bool {
+  if findings.combinations.any(listed => listed == faults) {
+    findings.combinations.count(listed => is_among(listed, faults)) == 1
+  }
+}
+
 // Searches one size after another, so that the smaller sizes are whole if the work runs out.
-pub fn search(tree: Tree, max_size: MaxSize, edit budget: Budget) -> Findings {
+pub fn search(
+  tree: Tree,
+  max_size: MaxSize,
+  edit budget: Budget,
+  scenario: Scenario = any_scenario(),
+) -> Findings {
+  claim misses_nothing(result, tree, scenario)
+  claim invents_nothing(result, tree, scenario)
+  claim repeats_nothing(result, scenario)
+  claim result.covered_size <= max_size
+  claim if result.ending is :size_limit { result.covered_size == max_size }
+
+  proof nothing_occurs(tree.events)
   var findings = Findings { combinations: [], covered_size: 0, ending: :size_limit }
   while findings.ending is :size_limit and findings.covered_size < max_size {
-    findings = search_up_to(tree, findings.covered_size + 1, edit budget) catch OutOfWork(_) {
+    invariant misses_nothing(findings, tree, scenario) and invents_nothing(findings, tree, scenario)
+    invariant repeats_nothing(findings, scenario) and findings.covered_size <= max_size
+
+    findings = search_up_to(
+      tree,
+      findings.covered_size + 1,
+      edit budget,
+      scenario,
+    ) catch OutOfWork(_) {
       return Findings { ..findings, ending: :work_limit }
     }
   }
@@ -24,9 +72,25 @@ pub fn search(tree: Tree, max_size: MaxSize, edit budget: Budget) -> Findings {
   findings
 }
 
-fn search_up_to(tree: Tree, size: Size, edit budget: Budget) -> Findings {
-  var families = Families.new(tree.events.size), causes = List<Family>()
+fn search_up_to(tree: Tree, size: Size, edit budget: Budget, scenario: Scenario) -> Findings {
+  proved require size >= 1
+  claim if succeeds {
+    result.covered_size == size and result.ending is not :work_limit
+  }
+
+  claim if succeeds { misses_nothing(result, tree, scenario) }
+  claim if succeeds { invents_nothing(result, tree, scenario) }
+  claim if succeeds { repeats_nothing(result, scenario) }
+
+  var families = Families.new(tree.events.size, scenario), causes = List<Family>()
   for id, event in tree.events {
+    invariant causes.size == id
+      and families.scenario == scenario
+      and families.fault_limit() == tree.events.size
+    invariant every done, family in causes {
+      stands_for(families, family, occurrences(tree.events[..id], scenario)[done], size)
+    }
+
     budget.spend(1)
     family = match event {
       :fault => families.single(id)
@@ -36,6 +100,7 @@ fn search_up_to(tree: Tree, size: Size, edit budget: Budget) -> Findings {
     causes.push(family)
   }
 
+  proof full_match_is_alone(families, causes[tree.outcome()])
   Findings {
     combinations: families.list(causes[tree.outcome()], edit budget),
     covered_size: size,
@@ -51,6 +116,21 @@ fn gate_family(
   size: Size,
   edit budget: Budget,
 ) -> Family {
+  proved require size >= 1 and every input in gate.inputs { input < causes.size }
+  proved require every family in causes {
+    families.has(family) and families.largest_match(family) <= size
+  }
+
+  claim families.extends(old families)
+  claim if succeeds {
+    stands_for(
+      families,
+      result,
+      gate.inputs.count(input => (old families).match_count(causes[input]) > 0) >= gate.needed,
+      size,
+    )
+  }
+
   // at_least[n] has the ways for n of the inputs so far to occur.
   var at_least = List.filled(gate.needed + 1, never_occurs)
   at_least[0] = always_occurs
@@ -60,10 +140,43 @@ fn gate_family(
   inputs =
     gate.inputs.map(input => causes[input]).sorted_by(family => families.lowest_fault(family))
   for remaining, input in reverse inputs {
+    invariant families.extends(old families)
+      and at_least.size == gate.needed + 1
+      and at_least[0] == always_occurs
+    invariant every count in max(gate.needed - remaining, 0)..at_least.size {
+      stands_for(
+        families,
+        at_least[count],
+        matching(old families, inputs[remaining..]) >= count,
+        size,
+      )
+    }
+
     // A lower count can't reach the gate's any more, and a higher one hasn't been reached yet.
     lowest = max(gate.needed - remaining, 1)
     highest = min(inputs.size - remaining, gate.needed)
     for count in reverse lowest..highest + 1 {
+      invariant families.extends(old families)
+        and at_least.size == gate.needed + 1
+        and at_least[0] == always_occurs
+      invariant every lower in max(gate.needed - remaining - 1, 0)..count {
+        stands_for(
+          families,
+          at_least[lower],
+          matching(old families, inputs[remaining + 1..]) >= lower,
+          size,
+        )
+      }
+
+      invariant every done in count..at_least.size {
+        stands_for(
+          families,
+          at_least[done],
+          matching(old families, inputs[remaining..]) >= done,
+          size,
+        )
+      }
+
       with_input = if count == 1 {
         input
       } else {
@@ -75,4 +188,23 @@ fn gate_family(
   }
 
   at_least[gate.needed]
+}
+
+// The family matches the scenario exactly when `occurs` is true, except that it may miss a scenario
+// of more than `size` faults once a combination has been dropped.
+spec fn stands_for(families: Families, family: Family, occurs: Bool, size: Int) -> Bool {
+  may_miss = families.has_dropped and families.scenario.size > size
+  families.has(family)
+    and families.largest_match(family) <= size
+    and if families.match_count(family) > 0 { occurs } else { not occurs or may_miss }
+}
+
+spec fn matching(families: Families, inputs: [Family]) -> Int {
+  inputs.count(input => families.match_count(input) > 0)
+}
+
+proof fn nothing_occurs(events: [Event]) {
+  claim every occurs in occurrences(events, []) { not occurs }
+
+  if not events.is_empty() { nothing_occurs(events[..events.size - 1]) }
 }

@@ -21,3 +21,26 @@ pub fn has_inputs_before(event: Event, id: Int) -> Bool {
 }
 
 pub fn Tree.outcome(self) -> EventId { @events.size - 1 }
+
+// This is what a tree means. It says whether each event occurs when just these faults do.
+pub spec fn occurrences(events: [Event], faults: [EventId]) -> [Bool] {
+  claim result.size == events.size
+
+  event = events.last() else return []
+  id = events.size - 1
+  earlier = occurrences(events[..id], faults)
+  occurs = match event {
+    :fault => faults.any(fault => fault == id)
+    :gate(gate) => gate.inputs.count(input => input < id and earlier[input]) >= gate.needed
+  }
+
+  earlier + [occurs]
+}
+
+pub spec fn Tree.is_caused_by(self, faults: [EventId]) -> Bool {
+  occurrences(@events, faults)[@events.size - 1]
+}
+
+pub spec fn is_among(combination: [EventId], faults: [EventId]) -> Bool {
+  every fault in combination { faults.has(fault) }
+}
