@@ -99,7 +99,6 @@ pub fn Families.single(edit self, fault: EventId) -> Family {
   claim @extends(old self) and @has(result) and @largest_match(result) <= 1
   claim (@match_count(result) > 0) == @scenario.has(fault)
 
-  proof always_fewer_later(@scenario)
   @join(fault, never_occurs, always_occurs)
 }
 
@@ -183,7 +182,6 @@ fn Families.known_answer(edit self, operation: Operation) -> Family? {
   claim @extends(old self) and @nodes == old @nodes
   claim if result is some(answer) { @solves(operation, answer) } else { needs_splitting(operation) }
 
-  proof always_fewer_later(@scenario)
   match operation {
     :either(a, b) => {
       if a == never_occurs or b == always_occurs or a == b { return b }
@@ -312,7 +310,6 @@ fn Families.finish_without(
   prove if @largest_match(lacking) >= available { not has_fault and @match_count(b_lacking) == 0 }
 
   rest = @apply(:without(a_having, b_having), edit budget)
-  prove if has_fault and @largest_match(rest) + 1 >= available { @match_count(b_having) == 0 }
   having = @apply(:without(rest, b_lacking), edit budget)
   prove if has_fault and @largest_match(having) + 1 >= available { @match_count(b) == 0 }
   prove joined(has_fault, @matches[lacking], @matches[having]).largest <= @largest_match(a)

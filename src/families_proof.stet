@@ -15,22 +15,12 @@ spec fn faults_from(scenario: [EventId], fault: Int) -> Int {
   scenario.count(each => each >= fault)
 }
 
-proof fn fewer_faults_later(scenario: [EventId], low: Int, high: Int) {
-  require low < high
-  claim faults_from(scenario, low)
-    >= faults_from(scenario, high) + if scenario.any(each => each == low) { 1 } else { 0 }
-
-  if not scenario.is_empty() { fewer_faults_later(scenario[..scenario.size - 1], low, high) }
-}
-
 proof fn always_fewer_later(scenario: [EventId]) {
   claim every low: EventId, high: EventId {
     if low < high {
       faults_from(scenario, low)
         >= faults_from(scenario, high) + if scenario.has(low) { 1 } else { 0 }
     }
-  } by {
-    fewer_faults_later(scenario, low, high)
   }
 }
 

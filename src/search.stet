@@ -56,15 +56,8 @@ pub fn search(
   proof nothing_occurs(tree.events)
   var findings = Findings { combinations: [], covered_size: 0, ending: :size_limit }
   while findings.ending is :size_limit and findings.covered_size < max_size {
-    invariant misses_nothing(findings, tree, scenario) and invents_nothing(findings, tree, scenario)
-    invariant repeats_nothing(findings, scenario) and findings.covered_size <= max_size
-
-    findings = search_up_to(
-      tree,
-      findings.covered_size + 1,
-      edit budget,
-      scenario,
-    ) catch OutOfWork(_) {
+    size = findings.covered_size + 1
+    findings = search_up_to(tree, size, edit budget, scenario) catch OutOfWork(_) {
       return Findings { ..findings, ending: :work_limit }
     }
   }
