@@ -15,3 +15,25 @@
    limit that stopped it.
 5. **A shared cause is one fault wherever it appears, and separate instances stay separate.**
 6. **A mistyped or ambiguous name is refused.** It never becomes a new, independent fault.
+
+## Other rules
+- "Larger combinations may exist" is cautious. The search left out something larger on its way, which
+  may turn out to contain a listed combination. Only "complete" is a promise that there are none.
+- A size that the work limit interrupts isn't listed at all, so every heading's count is exact.
+  Expanding the notation and listing the combinations count as work too.
+- Combinations are in order of size, and then in the outline's order.
+- A fault is called a common cause at a gate that needs several inputs if the combination sets that
+  gate off, and without that fault neither the gate nor two or more of its inputs would occur.
+  Tracing these gets an allowance of `--max-work` to itself, and the report says if that runs out.
+- The outline writes a shared event out where it first appears, and later entries point back to it.
+- A name can be used anywhere in its file, or in its part, however deep its definition is nested and
+  whichever comes first. `all`, `any`, `at`, `fault`, `new`, `outcome` and `part` can't be names.
+- A part can't define a name, or have a parameter, that's also defined outside it. It has to use each
+  of its parameters, and a dot can't follow one.
+- Definitions and parts that the outcome doesn't use are named at the top of the report. Their names
+  are still checked, but a circle among them isn't refused.
+- A gate that has no inputs, or fewer than it needs, is refused, and so is `at least 0`.
+- An instance has its part's description, unless it's given its own.
+- A description is one line with no tabs or control characters. `\"` and `\\` are its only escapes.
+- A tree that's more than 1,000 levels deep may be refused, since it could overflow the stack.
+- Input is UTF-8, and may have a byte-order mark and CR LF line ends.
