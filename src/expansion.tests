@@ -1,6 +1,6 @@
-import random
 import scan
 import ./budget { OutOfWork }
+import ./documents { Cause, random_document }
 import ./parser
 import ./search
 
@@ -163,6 +163,17 @@ test "instances share a cause only if they're given the same one" {
     == "a.inner.cpu+b.inner.cpu a.inner.cpu+battery b.inner.cpu+mains battery+mains"
 }
 
+test "each parameter stands for the argument in its own position" {
+  text = `
+    outcome top = new channel(mains, clock)
+    part channel(supply, timing) = all { supply, any { timing, cpu = fault } }
+    mains = fault
+    clock = fault
+    `
+
+  expect combinations(text) == "clock+mains mains+top.cpu"
+}
+
 expect refusal(`outcome top = new p part p(x) = any { x }`)
   == "1:19: the part `p` takes 1 cause, but is given 0"
 
@@ -211,99 +222,20 @@ expect refusal(`outcome top = any { a = new p, a.top } part p = fault`)
 expect refusal(`outcome top = fault part p(x) = any { x.y }`)
   == "1:39: `x` is a parameter, so a dot can't follow it"
 
-// The model makes up a document, and works out its meaning by substituting text. A formula looks
-// like `2(a.x,b)`, for two of `a.x` and `b`. In a part's, `@` stands for the instance's name and a
-// dot, and `$` for the parameter.
-data Written { text: Text, formula: Text }
-
-// `insides` has the names that a dot can reach in an instance.
-data ModelPart { name: Text, formula: Text, insides: List<Written> }
-
-type Author {
-  rng: random.Rng,
-  parts: List<ModelPart> = [],
-  given: List<Written> = [],  // The names from outside the part that's being written.
-  own: List<Written> = [],
-  prefix: Text = "n",
-}
-
-fn Author.reference(edit self) -> Written {
-  known = @given + @own
-  known[@rng.below(known.size)]
-}
-
-fn Author.gate(edit self, levels: Int, take inputs: List<Written>) -> Written {
-  for _ in 0..1 + @rng.below(3) { inputs.push(@input(levels)) }
-  needed = 1 + @rng.below(inputs.size)
-  Written {
-    text: "at least {needed} \{ {inputs.map(input => input.text).join(" ")} }",
-    formula: "{needed}({inputs.map(input => input.formula).join(",")})",
-  }
-}
-
-// Every part numbers its names from n0, so that different parts use the same ones.
-fn Author.input(edit self, levels: Int) -> Written {
-  choice = @rng.below(4)
-  if choice == 0 { return @reference() }
-
-  gate = if choice == 1 and levels > 0 { @gate(levels - 1, []) } else { none }
-  name = "{@prefix}{@own.size}"
-  var defined = gate else Written { text: "fault", formula: "@{name}" }
-  if choice == 2 and not @parts.is_empty() {
-    part = @parts[@rng.below(@parts.size)]
-    argument = @reference()
-    defined = Written {
-      text: "new {part.name}({argument.text})",
-      formula: instantiate(part.formula, name, argument),
-    }
-
-    for inside in part.insides {
-      @own.push(Written {
-        text: "{name}.{inside.text}",
-        formula: instantiate(inside.formula, name, argument),
-      })
-    }
-  }
-
-  @own.push(Written { text: name, formula: defined.formula })
-  Written { text: "{name} = {defined.text}", formula: defined.formula }
-}
-
-fn instantiate(formula: Str, name: Str, argument: Written) -> Text {
-  formula.replace("@", "@{name}.").replace("$", argument.formula)
-}
-
-fn random_document(seed: u32) -> Written {
-  shared = ["g0", "g1"].map(name => Written { text: name, formula: name })
-  parameter = Written { text: "p", formula: "$" }
-  var author = Author { rng: random.new(seed), given: shared + [parameter] }
-  var text = "g0 = fault g1 = fault\n"
-  for name in ["small", "middle", "large"] {
-    body = author.gate(1, [parameter])
-    text.add("part {name}(p) = {body.text}\n")
-    insides = replace(edit author.own, [])
-    author.parts.push(ModelPart { name, formula: body.formula, insides })
-  }
-
-  // The outcome's names can't be those of a part.
-  author.given = shared
-  author.prefix = "t"
-  outcome = author.gate(2, [])
-  Written { text: text + "outcome top = {outcome.text}", formula: outcome.formula.replace("@", "") }
-}
-
-fn formula_of(expansion: Expansion, id: EventId) -> Text {
-  match expansion.tree.events[id] {
-    :fault => expansion.labels[id].name else panic("faults have names")
-    :gate(gate) =>
-      "{gate.needed}({gate.inputs.map(input => formula_of(expansion, input)).join(",")})"
+fn written_out(expansion: Expansion, id: EventId) -> Cause {
+  label = expansion.labels[id]
+  :gate(gate) = expansion.tree.events[id] else return Cause { label }
+  Cause {
+    label,
+    needed: gate.needed,
+    inputs: gate.inputs.map(input => written_out(expansion, input)),
   }
 }
 
 test "expansion agrees with substitution, and each name is exactly one event" (seed: u32) {
   document = random_document(seed)
   expansion = expand_text(document.text)
-  expect formula_of(expansion, expansion.tree.outcome()) == document.formula
+  expect written_out(expansion, expansion.tree.outcome()) == document.outcome
 
   labeled = expansion.labels.filter_map(label => label.name)
   expect Set.of(labeled).size == labeled.size
