@@ -8,8 +8,10 @@ import ./notation { Rule }
 // tree, `@` in a name stands for the instance's name and a dot, and `$1` for parameter 1.
 pub data Cause { label: Label, needed: Size = 0, inputs: List<Cause> = [] }
 
-pub data Sample { text: Text, outcome: Cause }
+// `uses` has the offset of each name in the text that refers to something.
+pub data Sample { text: Text, outcome: Cause, uses: List<Size> }
 
+// Until the document is finished, a `~` comes before each name that refers to something.
 data Written { text: Text, cause: Cause }
 
 // `insides` has the names that a dot can reach in an instance.
@@ -39,7 +41,14 @@ pub fn random_document(seed: u32) -> Sample {
   outcome = if author.rng.chance(0.1) { author.definition(0) } else { author.named_gate(2) }
   statements.push("outcome {outcome.text}")
   author.rng.shuffle(edit statements)
-  Sample { text: statements.join("\n"), outcome: outcome.cause }
+
+  var text = "", uses = List<Size>()
+  for piece in statements.join("\n").split('~') {
+    if not text.is_empty() { uses.push(text.size) }
+    text.add(piece)
+  }
+
+  Sample { text, outcome: outcome.cause, uses }
 }
 
 fn Author.part(edit self) -> Text {
@@ -113,7 +122,7 @@ fn Author.reference(edit self) -> Written {
   known = if @rng.chance(0.4) { @parameters + @own } else { @parameters + @own + @shared }
   chosen = @rng.choice(known) else @shared[@rng.below(@shared.size)]
   @unused_parameters.retain(parameter => parameter.text != chosen.text)
-  chosen
+  Written { ..chosen, text: "~{chosen.text.replace(".", ".~")}" }
 }
 
 fn Author.instance(edit self) -> Written {
@@ -131,7 +140,7 @@ fn Author.instance(edit self) -> Written {
   var cause = substitute(part.body, @full_name(name), arguments)
   cause.label.part = part.name
   if description is not none { cause.label.description = description }
-  text = "new {part.name}{@parenthesized(arguments)}{quoted(description)}"
+  text = "new ~{part.name}{@parenthesized(arguments)}{quoted(description)}"
   @define(name, Written { text, cause })
 }
 

@@ -72,6 +72,8 @@ test "a cause of itself is refused" {
     == "1:41: `b` is among its own causes"
 }
 
+expect refusal(`outcome top = fault a = any { b } b = any { a }`) == "accepted"
+
 // Returns a tree with this many levels, none of which is written inside another.
 fn chain(levels: Int) -> Text {
   var text = "outcome "
@@ -177,6 +179,9 @@ test "each parameter stands for the argument in its own position" {
 expect refusal(`outcome top = new p part p(x) = any { x }`)
   == "1:19: the part `p` takes 1 cause, but is given 0"
 
+expect refusal(`outcome top = new p(y, y) y = fault part p(x) = any { x }`)
+  == "1:19: the part `p` takes 1 cause, but is given 2"
+
 expect refusal(`outcome top = new p(y) part p(x) = any { x }`)
   == "1:21: `y` isn't defined. For a new fault, write `y = fault`"
 
@@ -184,6 +189,13 @@ expect refusal(`outcome top = new p(top) part p(x) = any { x }`)
   == "1:9: `top` is among its own causes"
 
 expect refusal(`outcome top = fault part p(x) = fault`) == "1:28: the part `p` never uses `x`"
+
+test "each parameter has to be used by its own part" {
+  expect refusal(`outcome top = fault part p(x, y) = any { x }`)
+    == "1:31: the part `p` never uses `y`"
+  expect refusal(`outcome top = fault part p(x) = any { x } part q(x) = fault`)
+    == "1:50: the part `q` never uses `x`"
+}
 
 expect refusal(`outcome top = fault part p(x, x) = any { x }`)
   == "1:31: `x` is defined twice in the part `p`"
@@ -219,8 +231,24 @@ expect refusal(`outcome top = any { a = fault, a.b }`)
 expect refusal(`outcome top = any { a = new p, a.top } part p = fault`)
   == "1:34: the part `p` doesn't define `top`"
 
-expect refusal(`outcome top = fault part p(x) = any { x.y }`)
-  == "1:39: `x` is a parameter, so a dot can't follow it"
+test "no dots can follow a parameter, in a gate or in an argument" {
+  dotted = each("x.y", "x.y.z", "x.y.z.w")
+  message = "`x` is a parameter, so a dot can't follow it"
+  expect refusal("outcome top = fault part p(x) = any \{ {dotted} }") == "1:39: {message}"
+  expect refusal("outcome top = fault part p(x) = any \{ a = new p({dotted}) }")
+    == "1:49: {message}"
+}
+
+test "a later dot is checked like the first" {
+  parts = `part p = any { b = new q, c = fault } part q = any { d = fault }`
+  expect refusal("outcome top = any \{ a = new p, a.b.c } {parts}")
+    == "1:36: the part `q` doesn't define `c`"
+  expect refusal("outcome top = any \{ a = new p, a.b.d.d } {parts}")
+    == "1:38: a dot can only follow an instance's name"
+}
+
+expect refusal(`outcome top = any { f = fault, a = new p(f), a.x } part p(x) = any { x }`)
+  == "1:48: the part `p` doesn't define `x`"
 
 fn written_out(expansion: Expansion, id: EventId) -> Cause {
   label = expansion.labels[id]
@@ -239,4 +267,20 @@ test "expansion agrees with substitution, and each name is exactly one event" (s
 
   labeled = expansion.labels.filter_map(label => label.name)
   expect Set.of(labeled).size == labeled.size
+}
+
+test "a name that's mistyped anywhere in a document is refused there" (seed: u32) {
+  document = random_document(seed)
+  for at in document.uses {
+    var mistyped = copy document.text
+    mistyped.insert(at, "z")
+    expect expand_text(mistyped) fails Mistake(mistake) and mistake.at == at
+  }
+}
+
+test "a new name is refused exactly when the file or any part already has it" (seed: u32) {
+  text = random_document(seed).text
+  for name in ["t1", "t9", "n0", "n3", "x0", "x2"] {
+    expect (refusal("{text}\n{name} = fault") != "accepted") == text.contains(name)
+  }
 }
