@@ -21,7 +21,8 @@
   may turn out to contain a listed combination. Only "complete" is a promise that there are none.
 - A size that the work limit interrupts isn't listed at all, so every heading's count is exact.
   Expanding the notation and listing the combinations count as work too.
-- Combinations are in order of size, and then in the outline's order.
+- Combinations are in order of size, and then in the outline's order. Each one's faults are in the
+  outline's order too. Its common causes are listed by fault, with inner gates before outer ones.
 - A fault is called a common cause at a gate that needs several inputs if the combination sets that
   gate off, and without that fault neither the gate nor two or more of its inputs would occur.
   Tracing these gets an allowance of `--max-work` to itself, and the report says if that runs out.

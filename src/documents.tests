@@ -8,8 +8,12 @@ import ./notation { Rule }
 // tree, `@` in a name stands for the instance's name and a dot, and `$1` for parameter 1.
 pub data Cause { label: Label, needed: Size = 0, inputs: List<Cause> = [] }
 
-// `uses` has the offset of each name in the text that refers to something.
-pub data Sample { text: Text, outcome: Cause, uses: List<Size> }
+pub data Sample {
+  text: Text,
+  outcome: Cause,
+  uses: List<Size>,    // The offset of each name in the text that refers to something.
+  unused: List<Text>,  // What's defined, but isn't in the outcome's tree.
+}
 
 // Until the document is finished, a `~` comes before each name that refers to something.
 data Written { text: Text, cause: Cause }
@@ -48,7 +52,26 @@ pub fn random_document(seed: u32) -> Sample {
     text.add(piece)
   }
 
-  Sample { text, outcome: outcome.cause, uses }
+  Sample { text, outcome: outcome.cause, uses, unused: author.unused(outcome.cause) }
+}
+
+// A part is used if one of its instances is in the tree, or something inside one is.
+fn Author.unused(self, outcome: Cause) -> List<Text> {
+  used = names_in(outcome)
+  names =
+    @shared.map(shared => shared.text).filter(name => not name.has('.') and not used.has(name))
+  parts = @parts.filter(part => {
+    instances = @shared.filter(shared => shared.cause.label.part == part.name)
+    not instances.any(instance => used.any(name => "{name}.".starts_with("{instance.text}.")))
+  })
+
+  names + parts.map(part => "part {part.name}")
+}
+
+fn names_in(cause: Cause) -> List<Text> {
+  var names = cause.inputs.flat_map(input => names_in(input))
+  if cause.label.name is some(name) { names.push(name) }
+  names
 }
 
 fn Author.part(edit self) -> Text {

@@ -1,5 +1,6 @@
 // Random trees, and slow, plain answers about them that use none of the program's code.
 import random
+import ./common_causes as tracing { CommonCause }
 import ./families { Combination }
 import ./tree { Event, EventId, Gate, Tree }
 
@@ -41,13 +42,36 @@ pub fn occurrences(tree: Tree, faults: [EventId]) -> List<Bool> {
 fn causes(tree: Tree, faults: [EventId]) -> Bool { occurrences(tree, faults)[tree.events.size - 1] }
 
 // Tries every set of faults, and keeps those that cause the outcome with none to spare.
-pub fn combinations(tree: Tree) -> List<Combination> {
+pub fn combinations(tree: Tree, max_size: Int = Int.max_value()) -> List<Combination> {
   var sets: List<Combination> = [[]]
   for id, event in tree.events {
-    if event is :fault { sets = sets + sets.map(set => set + [id]) }
+    if event is :fault {
+      sets = sets + sets.filter(set => set.size < max_size).map(set => set + [id])
+    }
   }
 
   sets.filter(set => {
     causes(tree, set) and set.all(spare => not causes(tree, set.filter(fault => fault != spare)))
   })
+}
+
+pub fn common_causes(tree: Tree, combination: Combination) -> List<CommonCause> {
+  var found = List<CommonCause>()
+  with_all = occurrences(tree, combination)
+  for fault in combination {
+    without = occurrences(tree, combination.filter(other => other != fault))
+    for id, event in tree.events {
+      :gate(each_gate) = event else continue
+      var inputs = List<Size>()
+      for index, input in each_gate.inputs {
+        if with_all[input] != without[input] { inputs.push(index) }
+      }
+
+      if each_gate.needed >= 2 and inputs.size >= 2 and with_all[id] != without[id] {
+        found.push(CommonCause { fault, gate: id, inputs })
+      }
+    }
+  }
+
+  found
 }

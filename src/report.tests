@@ -1,6 +1,38 @@
+import ./documents { Cause, random_document }
 import ./model
 import ./parser
-import ./tree { Tree }
+import ./tree { Event, EventId, Tree }
+
+fn report_lines(text: Str, max_size: MaxSize) -> List<Text> {
+  var lines = List<Text>()
+  limits = Limits { max_size, max_work: 1_000_000 }
+  expect write(parser.parse(text), limits, line => lines.push(line)) == :enough
+  lines
+}
+
+test "combinations are in order of size, and then in the outline's order" {
+  text = `
+    a = fault b = fault c = fault d = fault e = fault
+    outcome top = any { at least 2 { c, b, a }, e, d }
+    `
+
+  expect report_lines(text, 2)[5..16] == [
+    "Single faults: 2",
+    "  C1 e (1.2)",
+    "  C2 d (1.3)",
+    "",
+    "Combinations of 2 faults: 3",
+    "  C3 c (1.1.1)",
+    "   + b (1.1.2)",
+    "  C4 c (1.1.1)",
+    "   + a (1.1.3)",
+    "  C5 b (1.1.2)",
+    "   + a (1.1.3)",
+  ]
+}
+
+expect report_lines(`part p = fault b = fault outcome top = fault a = fault`, 1)[2]
+  == "Defined, but not in the tree: b, a, part p"
 
 // Event n is named `e` and its number.
 fn notation_for(tree: Tree) -> Text {
@@ -20,22 +52,28 @@ fn notation_for(tree: Tree) -> Text {
 }
 
 // Reads the combinations back from lines such as "  C2 e5 (1.1)" and "   + e7 (1.2)", and checks
-// each one's number and each fault's place in the outline.
+// each one's number, each fault's place in the outline, and that those places are in order.
 fn printed_combinations(lines: [Text]) -> List<List<Size>> {
-  var combinations = List<List<Size>>()
+  var combinations = List<List<Size>>(), places = List<List<List<Int>>>()
   for line in lines {
     [margin, name, place] = line.words().list() else continue
     if not place.starts_with("(") { continue }
 
     if margin != "+" {
       combinations.push([])
+      places.push([])
       expect margin == "C{combinations.size}"
     }
 
-    expect lines.any(entry => entry.contains(" {place.trim_chars(ascii_set("()"))} {name} [fault"))
+    number = place.trim_chars(ascii_set("()"))
+    expect lines.any(entry => entry.contains(" {number} {name} [fault"))
+    places[places.size - 1].push(
+      number.split('.').map(step => step.to_int() else panic("a number"))
+    )
     combinations[combinations.size - 1].push(Size(name[1..].to_int() else panic("a number")))
   }
 
+  expect places == places.map(faults => faults.sorted()).sorted_by(faults => (faults.size, faults))
   combinations
 }
 
@@ -43,10 +81,7 @@ test "from text to report, what's printed is what trying every set of faults fin
   tree = model.random_tree(seed)
   all = model.combinations(tree)
   for max_size in 1..=4 {
-    var lines = List<Text>()
-    limits = Limits { max_size, max_work: 1_000_000 }
-    expect write(parser.parse(notation_for(tree)), limits, line => lines.push(line)) == :enough
-
+    lines = report_lines(notation_for(tree), max_size)
     printed = printed_combinations(lines)
     expect printed.map(faults => faults.size).is_sorted()
     expect printed.map(faults => faults.sorted()).sorted()
@@ -56,4 +91,125 @@ test "from text to report, what's printed is what trying every set of faults fin
     expect is_cut_short != lines.any(line => line.contains("The search is complete"))
     expect is_cut_short or printed.size == all.size
   }
+}
+
+// A report that's worked out from a substituted tree, in which only a name says what's shared.
+// All the lists but `outline` are by event.
+type ModelReport {
+  events: List<Event> = [],
+  names: List<Text?> = [],
+  titles: List<Text> = [],
+  numbers: List<Text> = [],
+  first_lines: List<Size> = [],
+  outline: List<Text> = ["Outline"],
+}
+
+fn ModelReport.add(edit self, cause: Cause, number: Str) -> EventId {
+  label = cause.label
+  heading = match (label.name, label.description) {
+    (some(name), some(description)) => "{name}: {description}"
+    (name, description) => name else description else ""
+  }
+
+  start = "  ".repeat(number.count(".") + 1) + "{number} {heading}".trim_end()
+  if label.name is not none and @names.find(label.name) is some(known) {
+    edit first = @outline[@first_lines[known]]
+    if not first.ends_with(", shared]") { first = first.replace("]", ", shared]") }
+    @outline.push("{start} [shared, see {@numbers[known]}]")
+    return known
+  }
+
+  instance = if label.part is some(part) { "instance of {part}, " } else { "" }
+  kind = match label.rule {
+    none => "fault"
+    some(:all_of) => "ALL of"
+    some(:any_of) => "ANY of"
+    some(:at_least(_)) => "AT LEAST {cause.needed} of"
+  }
+
+  first_line = @outline.size
+  @outline.push("{start} [{instance}{kind}]")
+  var inputs = List<EventId>()
+  for input in cause.inputs { inputs.push(@add(input, "{number}.{inputs.size + 1}")) }
+
+  @events.push(if inputs.is_empty() { :fault } else { model.gate(cause.needed, inputs) })
+  @names.push(label.name)
+  @titles.push(heading)
+  @numbers.push(number)
+  @first_lines.push(first_line)
+  @events.size - 1
+}
+
+// Returns a section for each size up to `max_size`.
+fn ModelReport.sections(self, max_size: Int) -> List<List<Text>> {
+  tree = Tree { events: @events }
+  all = model.combinations(tree, max_size).sorted()
+  var sections = List<List<Text>>(), listed = 0
+  for size in 1..=max_size {
+    combinations = all.filter(faults => faults.size == size)
+    count = if combinations.is_empty() { "none" } else { combinations.size.with_commas() }
+    var lines: List<Text> = [
+      if size == 1 { "Single faults: {count}" } else { "Combinations of {size} faults: {count}" },
+    ]
+    for faults in combinations {
+      listed += 1
+      indent = " ".repeat("  {listed}".size)
+      for fault in faults {
+        margin = if fault == faults[0] { "  C{listed}" } else { "{indent}+" }
+        lines.push("{margin} {@titles[fault]} ({@numbers[fault]})")
+      }
+
+      for cause in model.common_causes(tree, faults) { lines.push("{indent}! {@explain(cause)}") }
+    }
+
+    sections.push(lines)
+  }
+
+  sections
+}
+
+fn ModelReport.explain(self, cause: CommonCause) -> Text {
+  gate = @numbers[cause.gate]
+  var text = "Common cause: {@names[cause.fault] else panic("faults have names")} is behind"
+  for at, input in cause.inputs {
+    separator = if at == 0 { "" } else if at == cause.inputs.size - 1 { " and" } else { "," }
+    text.add("{separator} {gate}.{input + 1}")
+  }
+
+  "{text}, which gate {gate} counts as separate."
+}
+
+test "a random document's report is the one that's worked out by substitution" (seed: u32) {
+  document = random_document(seed)
+  var expected = ModelReport {}
+  outcome = expected.add(document.outcome, "1")
+  faults = expected.events.count(event => event is :fault)
+  gates = expected.events.size - faults
+
+  max_size = if faults <= 12 { 4 } else { 2 }  // The model tries every set of this many.
+  lines = report_lines(document.text, max_size)
+  sections = lines.split_where(line => line.is_empty()).map(section => copy section)
+  (summary, ending) = (sections[0], sections[1])
+  expect summary[..2] == [
+    "Outcome: {expected.titles[outcome]}",
+    "The tree has {faults.with_noun("fault")} and {gates.with_noun("gate")}.",
+  ]
+
+  unused = summary[2..].flat_map(line => {
+    names = line.strip_prefix("Defined, but not in the tree: ") else panic("an unknown line")
+    names.split_text(", ").map(name => "{name}")
+  })
+
+  expect unused.sorted() == document.unused.sorted()
+
+  // A complete search stops at some size after which there's nothing.
+  by_size = expected.sections(max_size)
+  covered = if ending[0].starts_with("The search is complete") {
+    sections.size - 3
+  } else {
+    max_size
+  }
+
+  expect sections[2..] == by_size[..covered] + [expected.outline]
+  expect by_size[covered..].all(section => section[0].ends_with(": none"))
 }
