@@ -10,6 +10,13 @@ import ./tree { EventId, is_among }
 // The ids of some faults, in rising order.
 pub type Combination = List<EventId>
 
+// A rising list has no fault twice, so its size is its number of faults.
+pub spec fn is_rising(faults: [EventId]) -> Bool {
+  every later in 0..faults.size {
+    every earlier in 0..later { faults[earlier] < faults[later] }
+  }
+}
+
 // Some faults that have occurred, for claims to speak of. No code can read a scenario, so what's
 // proved of a result for the scenario that was passed in is true of it for every scenario.
 pub type Scenario = ProofOnly<List<EventId>>
@@ -367,6 +374,10 @@ pub fn Families.list(self, family: Family, edit budget: Budget) -> List<Combinat
     }
   }
 
+  claim if succeeds {
+    every listed in result { is_rising(listed) }
+  }
+
   var found = List<Combination>()
   @list_after([], family, edit found, edit budget)
   found
@@ -389,6 +400,9 @@ fn Families.list_after(
   edit budget: Budget,
 ) {
   proved require @has(family)
+  proved require is_rising(prefix) and every fault in prefix { fault < @nodes[family].fault }
+  proved require every listed in found { is_rising(listed) }
+  claim every listed in found { is_rising(listed) }
   claim (old found).is_prefix_of(found)
   claim if succeeds {
     found.count(listed => is_among(listed, @scenario))
@@ -413,6 +427,8 @@ fn Families.list_after(
   var rest = family
   while rest != never_occurs {
     invariant @has(rest) and rest != always_occurs and (old found).is_prefix_of(found)
+    invariant @nodes[rest].fault >= @nodes[family].fault
+    invariant every listed in found { is_rising(listed) }
     invariant @largest_match(rest) <= @largest_match(family)
     invariant found.count(listed => is_among(listed, @scenario))
       == (old found).count(listed => is_among(listed, @scenario))

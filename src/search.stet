@@ -2,7 +2,7 @@
 import ./budget { Budget, OutOfWork }
 import ./families {
   Combination, Families, Family, Scenario, always_occurs, any_scenario, full_match_is_alone,
-  never_occurs,
+  is_rising, never_occurs,
 }
 import ./tree { Event, EventId, Gate, Tree, is_among, occurrences }
 
@@ -40,6 +40,11 @@ pub spec fn repeats_nothing(findings: Findings, faults: [EventId]) -> Bool {
   }
 }
 
+// No combination has a fault twice, which would put it under too large a size.
+pub spec fn counts_each_fault_once(findings: Findings) -> Bool {
+  every listed in findings.combinations { is_rising(listed) }
+}
+
 // Searches one size after another, so that the smaller sizes are whole if the work runs out.
 pub fn search(
   tree: Tree,
@@ -50,6 +55,7 @@ pub fn search(
   claim misses_nothing(result, tree, scenario)
   claim invents_nothing(result, tree, scenario)
   claim repeats_nothing(result, scenario)
+  claim counts_each_fault_once(result)
   claim result.covered_size <= max_size
   claim if result.ending is :size_limit { result.covered_size == max_size }
 
@@ -74,6 +80,7 @@ fn search_up_to(tree: Tree, size: Size, edit budget: Budget, scenario: Scenario)
   claim if succeeds { misses_nothing(result, tree, scenario) }
   claim if succeeds { invents_nothing(result, tree, scenario) }
   claim if succeeds { repeats_nothing(result, scenario) }
+  claim if succeeds { counts_each_fault_once(result) }
 
   var families = Families.new(tree.events.size, scenario), causes = List<Family>()
   for id, event in tree.events {
