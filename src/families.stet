@@ -10,8 +10,10 @@ import ./tree { EventId, is_among }
 // The ids of some faults, in rising order.
 pub type Combination = List<EventId>
 
-// A rising list has no fault twice, so its size is its number of faults.
-pub spec fn is_rising(faults: [EventId]) -> Bool {
+// A rising list has no fault twice, so a combination's size is its number of faults.
+pub spec fn is_combination(faults: [EventId]) -> Bool { faults.size >= 1 and is_rising(faults) }
+
+spec fn is_rising(faults: [EventId]) -> Bool {
   every later in 0..faults.size {
     every earlier in 0..later { faults[earlier] < faults[later] }
   }
@@ -104,7 +106,7 @@ pub fn Families.new(fault_count: Size, scenario: Scenario = any_scenario()) -> F
 pub fn Families.single(edit self, fault: EventId) -> Family {
   proved require fault < @fault_limit()
   claim @extends(old self) and @has(result) and @largest_match(result) <= 1
-  claim (@match_count(result) > 0) == @scenario.has(fault)
+  claim (@match_count(result) > 0) == @scenario.has(fault) and result != always_occurs
 
   @join(fault, never_occurs, always_occurs)
 }
@@ -121,6 +123,8 @@ pub fn Families.either(edit self, a: Family, b: Family, edit budget: Budget) -> 
       and @largest_match(result) <= max(@largest_match(a), @largest_match(b))
   }
 
+  claim if succeeds and result == always_occurs { a == always_occurs or b == always_occurs }
+
   @apply(:either(a, b), edit budget)
 }
 
@@ -134,6 +138,7 @@ pub fn Families.both(
   proved require @has(a) and @has(b)
   claim @extends(old self)
   claim if succeeds { @has(result) and @largest_match(result) <= max_size }
+  claim if succeeds and result == always_occurs { a == always_occurs }
   claim if succeeds and @match_count(result) > 0 { @match_count(a) > 0 and @match_count(b) > 0 }
   claim if succeeds and @match_count(a) > 0 and @match_count(b) > 0 {
     @match_count(result) > 0 or (@has_dropped and @scenario.size > max_size)
@@ -363,7 +368,7 @@ fn Families.join(edit self, fault: EventId, lacking: Family, having: Family) -> 
 }
 
 pub fn Families.list(self, family: Family, edit budget: Budget) -> List<Combination> {
-  proved require @has(family)
+  proved require @has(family) and family != always_occurs
   claim if succeeds {
     result.count(listed => is_among(listed, @scenario)) == @match_count(family)
   }
@@ -375,7 +380,7 @@ pub fn Families.list(self, family: Family, edit budget: Budget) -> List<Combinat
   }
 
   claim if succeeds {
-    every listed in result { is_rising(listed) }
+    every listed in result { is_combination(listed) }
   }
 
   var found = List<Combination>()
@@ -399,10 +404,10 @@ fn Families.list_after(
   edit found: List<Combination>,
   edit budget: Budget,
 ) {
-  proved require @has(family)
+  proved require @has(family) and (family != always_occurs or prefix.size >= 1)
   proved require is_rising(prefix) and every fault in prefix { fault < @nodes[family].fault }
-  proved require every listed in found { is_rising(listed) }
-  claim every listed in found { is_rising(listed) }
+  proved require every listed in found { is_combination(listed) }
+  claim every listed in found { is_combination(listed) }
   claim (old found).is_prefix_of(found)
   claim if succeeds {
     found.count(listed => is_among(listed, @scenario))
@@ -428,7 +433,7 @@ fn Families.list_after(
   while rest != never_occurs {
     invariant @has(rest) and rest != always_occurs and (old found).is_prefix_of(found)
     invariant @nodes[rest].fault >= @nodes[family].fault
-    invariant every listed in found { is_rising(listed) }
+    invariant every listed in found { is_combination(listed) }
     invariant @largest_match(rest) <= @largest_match(family)
     invariant found.count(listed => is_among(listed, @scenario))
       == (old found).count(listed => is_among(listed, @scenario))

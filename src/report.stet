@@ -2,26 +2,40 @@
 import ./budget { Budget, OutOfWork }
 import ./common_causes { CommonCause }
 import ./expansion { Expansion, Label }
+import ./families { Scenario, any_scenario }
 import ./notation { Document }
 import ./outline { Entry, Outline }
-import ./search { Findings, MaxSize }
+import ./search {
+  Findings, MaxSize, counts_each_fault_once, invents_nothing, is_in_order_of_size, misses_nothing,
+  repeats_nothing,
+}
 
 pub data Limits { max_size: MaxSize, max_work: Size }
 
-// The combinations are in order of size. `traced` has the common causes of each, or of the first
-// ones if that work ran out.
+// `traced` has the common causes of each combination, or of the first ones if that work ran out.
 type Report {
   expansion: Expansion,
   findings: Findings,
   traced: List<List<CommonCause>>,
   outline: Outline,
+  scenario: Scenario,
 }
+  // What's proved of the search is still true of what gets printed.
+  claim misses_nothing(@findings, @expansion.tree, @scenario)
+  claim invents_nothing(@findings, @expansion.tree, @scenario)
+  claim repeats_nothing(@findings, @scenario)
+  claim counts_each_fault_once(@findings) and is_in_order_of_size(@findings)
 
 pub type Work = enough | ran_out
 
 // Analyzes the document, and passes each line of its report to `print`. If the document has a
 // mistake, it fails before it prints anything.
-pub fn write<E>(document: Document, limits: Limits, print: fn(Str) fails E) -> Work {
+pub fn write<E>(
+  document: Document,
+  limits: Limits,
+  print: fn(Str) fails E,
+  scenario: Scenario = any_scenario(),
+) -> Work {
   var budget = Budget { steps: limits.max_work }
   expanded = expansion.expand(document, edit budget) catch OutOfWork(_) {
     print(work_limit_line(limits))
@@ -29,14 +43,20 @@ pub fn write<E>(document: Document, limits: Limits, print: fn(Str) fails E) -> W
     return :ran_out
   }
 
-  var findings = search.search(expanded.tree, limits.max_size, edit budget)
-  findings.combinations.sort_by_int(combination => combination.size)
+  findings = search.search(expanded.tree, limits.max_size, edit budget, scenario)
 
   // Tracing has its own allowance, so that what a stopped search did find is still explained.
   budget = Budget { steps: limits.max_work }
   traced = common_causes.trace(expanded.tree, findings.combinations, edit budget)
 
-  report = Report { outline: Outline(expanded.tree), expansion: expanded, findings, traced }
+  report = Report {
+    outline: Outline(expanded.tree),
+    expansion: expanded,
+    findings,
+    traced,
+    scenario,
+  }
+
   report.write_summary(limits, print)
   report.write_combinations(print)
   report.write_outline(print)
@@ -90,15 +110,41 @@ fn work_limit_line(limits: Limits) -> Text {
 
 // Every size that was covered gets a heading, since "none" is what a review hopes to record.
 fn Report.write_combinations<E>(self, print: fn(Str) fails E) {
+  // Each combination of a size that was covered is written once, and in order.
+  claim before Report.write_combination(_, index, _) {
+    index == Report.write_combination.calls.size
+  }
+
+  claim if succeeds {
+    every index, combination in @findings.combinations {
+      (index < Report.write_combination.calls.size) == (combination.size <= @findings.covered_size)
+    }
+  }
+
   var start = 0
-  for size in 1..=@findings.covered_size {
+  for size in 1..@findings.covered_size + 1 {
+    invariant start == Report.write_combination.calls.size and start <= @findings.combinations.size
+    invariant every index, combination in @findings.combinations {
+      (index < start) == (combination.size < size)
+    }
+
     end = @findings.combinations.partition_point(combination => combination.size <= size)
-    heading = if size == 1 { "Single faults" } else { "Combinations of {size} faults" }
-    print("")
-    print("{heading}: {if end == start { "none" } else { (end - start).with_commas() }}")
-    for index in start..end { @write_combination(index, print) }
+    @write_size(size, start, end, print)
     start = end
   }
+}
+
+fn Report.write_size<E>(self, size: Size, start: Size, end: Size, print: fn(Str) fails E) {
+  // A heading is over all the combinations of its size, and no others.
+  proved require start <= end <= @findings.combinations.size
+  proved require every index, combination in @findings.combinations {
+    (start <= index < end) == (combination.size == size)
+  }
+
+  heading = if size == 1 { "Single faults" } else { "Combinations of {size} faults" }
+  print("")
+  print("{heading}: {if end == start { "none" } else { (end - start).with_commas() }}")
+  for index in start..end { @write_combination(index, print) }
 }
 
 fn Report.write_combination<E>(self, index: Size, print: fn(Str) fails E) {

@@ -2,7 +2,7 @@
 import ./budget { Budget, OutOfWork }
 import ./families {
   Combination, Families, Family, Scenario, always_occurs, any_scenario, full_match_is_alone,
-  is_rising, never_occurs,
+  is_combination, never_occurs,
 }
 import ./tree { Event, EventId, Gate, Tree, is_among, occurrences }
 
@@ -40,9 +40,13 @@ pub spec fn repeats_nothing(findings: Findings, faults: [EventId]) -> Bool {
   }
 }
 
-// No combination has a fault twice, which would put it under too large a size.
+// No combination is empty or has a fault twice, which would put it under the wrong size.
 pub spec fn counts_each_fault_once(findings: Findings) -> Bool {
-  every listed in findings.combinations { is_rising(listed) }
+  every listed in findings.combinations { is_combination(listed) }
+}
+
+pub spec fn is_in_order_of_size(findings: Findings) -> Bool {
+  findings.combinations.sorted((a, b) => a.size < b.size)
 }
 
 // Searches one size after another, so that the smaller sizes are whole if the work runs out.
@@ -56,6 +60,7 @@ pub fn search(
   claim invents_nothing(result, tree, scenario)
   claim repeats_nothing(result, scenario)
   claim counts_each_fault_once(result)
+  claim is_in_order_of_size(result)
   claim result.covered_size <= max_size
   claim if result.ending is :size_limit { result.covered_size == max_size }
 
@@ -64,10 +69,12 @@ pub fn search(
   while findings.ending is :size_limit and findings.covered_size < max_size {
     size = findings.covered_size + 1
     findings = search_up_to(tree, size, edit budget, scenario) catch OutOfWork(_) {
-      return Findings { ..findings, ending: :work_limit }
+      findings.ending = :work_limit
+      break
     }
   }
 
+  findings.combinations.sort_by_int(combination => combination.size)
   findings
 }
 
@@ -87,6 +94,7 @@ fn search_up_to(tree: Tree, size: Size, edit budget: Budget, scenario: Scenario)
     invariant causes.size == id
       and families.scenario == scenario
       and families.fault_limit() == tree.events.size
+    invariant every family in causes { family != always_occurs }
     invariant every done, family in causes {
       stands_for(families, family, occurrences(tree.events[..id], scenario)[done], size)
     }
@@ -118,10 +126,11 @@ fn gate_family(
 ) -> Family {
   proved require size >= 1 and every input in gate.inputs { input < causes.size }
   proved require every family in causes {
-    families.has(family) and families.largest_match(family) <= size
+    families.has(family) and families.largest_match(family) <= size and family != always_occurs
   }
 
   claim families.extends(old families)
+  claim if succeeds { result != always_occurs }
   claim if succeeds {
     stands_for(
       families,
@@ -143,6 +152,7 @@ fn gate_family(
     invariant families.extends(old families)
       and at_least.size == gate.needed + 1
       and at_least[0] == always_occurs
+    invariant every count in 1..at_least.size { at_least[count] != always_occurs }
     invariant every count in max(gate.needed - remaining, 0)..at_least.size {
       stands_for(
         families,
@@ -159,6 +169,7 @@ fn gate_family(
       invariant families.extends(old families)
         and at_least.size == gate.needed + 1
         and at_least[0] == always_occurs
+      invariant every other in 1..at_least.size { at_least[other] != always_occurs }
       invariant every lower in max(gate.needed - remaining - 1, 0)..count {
         stands_for(
           families,
