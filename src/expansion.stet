@@ -127,8 +127,7 @@ fn Expander.site_of(
         reference = instance.arguments[index]
         within = instance.site.instance
       }
-      :definition(first, inner) => {
-        is_shared = document.definitions[first].part is none
+      :definition(first, inner, is_shared) => {
         var site = Site { instance: if is_shared { none } else { within }, definition: first }
         for definition in inner {
           site = Site { instance: @instance_at(site, edit budget), definition }

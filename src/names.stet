@@ -1,12 +1,31 @@
 // Says what each name in a document stands for.
+import ./meaning {
+  after_dots, has_clear_names, is_known, is_unambiguous, own_named, parameter_named, part_made_by,
+  uses_known_names,
+}
 import ./notation { DefinitionId, Document, Form, Mistake, Name, Part, PartId, Reference }
 
+// `first` and `inner` have a definition for each name in a reference. `is_shared` says that the
+// first is outside any part. A parameter is known by its position in its part's list.
 pub type Meaning =
-  | definition(first: DefinitionId, inner: List<DefinitionId>)  // One for each name in a reference.
-  | parameter(Size)                                             // Its position in its part's list.
+  | definition(first: DefinitionId, inner: List<DefinitionId>, is_shared: Bool)
+  | parameter(Size)
 
 // Looks up a reference that's written in the part `within`, or outside any.
 pub fn look_up(document: Document, within: PartId?, reference: Reference) -> Meaning {
+  claim succeeds == is_known(document, within, reference)
+  claim if succeeds {
+    parameter = parameter_named(document, within, reference.first)
+    own = own_named(document, within, reference.first)
+    match result {
+      :parameter(index) => parameter == index
+      :definition(first, inner, is_shared) => parameter is none
+        and is_shared == (own is none)
+        and (own else document.names.get(reference.first.text)) == first
+        and after_dots(document, first, reference.inner) == inner
+    }
+  }
+
   name = reference.first
   if within is some(part) and document.parts[part].find_parameter(name.text) is some(index) {
     if not reference.inner.is_empty() {
@@ -19,19 +38,37 @@ pub fn look_up(document: Document, within: PartId?, reference: Reference) -> Mea
     return :parameter(index)
   }
 
-  first = look_up_definition(document, within, name)
+  (first, is_shared) = look_up_definition(document, within, name)
   var inner = List<DefinitionId>()
-  for inner_name in reference.inner {
+  for at, inner_name in reference.inner {
+    invariant after_dots(document, first, reference.inner[..at]) == inner
+
+    proof unknown_stays_unknown(document, first, reference.inner, at + 1)
     outer = inner.last() else first
     inner.push(look_up_inside(document, outer, inner_name))
   }
 
-  :definition(first, inner)
+  :definition(first, inner, is_shared)
 }
 
-fn look_up_definition(document: Document, within: PartId?, name: Name) -> DefinitionId {
-  if within is some(part) and document.parts[part].names.get(name.text) is some(own) { return own }
-  if document.names.get(name.text) is some(shared) { return shared }
+proof fn unknown_stays_unknown(document: Document, first: DefinitionId, names: [Name], count: Int) {
+  require 0 <= count <= names.size
+  claim if after_dots(document, first, names[..count]) is none {
+    after_dots(document, first, names) is none
+  }
+
+  if count < names.size {
+    unknown_stays_unknown(document, first, names[..names.size - 1], count)
+  }
+}
+
+// Also returns whether the definition is outside any part.
+fn look_up_definition(document: Document, within: PartId?, name: Name) -> (DefinitionId, Bool) {
+  if within is some(part) and document.parts[part].names.get(name.text) is some(own) {
+    return (own, false)
+  }
+
+  if document.names.get(name.text) is some(shared) { return (shared, true) }
 
   message = if document.part_names.has(name.text) {
     "`{name.text}` is a part. For an instance of it, write `NAME = new {name.text}`"
@@ -59,15 +96,22 @@ pub fn look_up_part(document: Document, name: Name) -> PartId {
 
 // Checks every name, even in definitions that the outcome doesn't use.
 pub fn check(document: Document) {
+  claim if succeeds { has_clear_names(document) }
+
   for part in document.parts { check_part(document, part) }
 
   var used_parameters = Set<(PartId?, Size)>()
-  for definition in document.definitions {
+  for at, definition in document.definitions {
+    invariant every done in document.definitions[..at] { uses_known_names(document, done) }
+
     if definition.form is :instance(part, arguments) {
       check_instance(document, part, arguments.size)
     }
 
-    for reference in references_in(definition.form) {
+    references = references_in(definition.form)
+    for count, reference in references {
+      invariant every done in references[..count] { is_known(document, definition.part, done) }
+
       if look_up(document, definition.part, reference) is :parameter(index) {
         _ = used_parameters.add((definition.part, index))
       }
@@ -88,6 +132,12 @@ pub fn check(document: Document) {
 }
 
 fn references_in(form: Form) -> List<Reference> {
+  claim if form is :gate(_, inputs) {
+    every input in inputs {
+      if input is :named(named) { result.has(named) }
+    }
+  }
+
   match form {
     :fault => []
     :gate(_, inputs) =>
@@ -107,6 +157,8 @@ fn check_instance(document: Document, part: Name, argument_count: Size) {
 }
 
 fn check_part(document: Document, part: Part) {
+  claim if succeeds { is_unambiguous(document, part) }
+
   for name, id in part.names {
     check_unambiguous(document, part, name, document.definitions[id].at)
   }
