@@ -1,6 +1,12 @@
 // Turns a document into a tree. A definition outside any part becomes one event, and a definition
 // in a part becomes one for each instance.
+part expansion_proof
+
 import ./budget { Budget }
+import ./meaning {
+  Place, are_distinct, follows_body, has_clear_names, is_as_written, is_tree_of, part_made_by,
+  place_named, place_of_input,
+}
 import ./names
 import ./notation { DefinitionId, Document, Mistake, PartId, Reference, Rule, max_levels }
 import ./tree { Event, EventId, Gate, Tree }
@@ -12,9 +18,14 @@ const steps_per_event = 10
 // A fault has no rule, and only an instance has a part.
 pub data Label { name: Text?, description: Text?, rule: Rule?, part: Text? }
 
-// `labels` has one for each of the tree's events. `unused` names the definitions and parts that
-// the outcome doesn't depend on.
-pub data Expansion { tree: Tree, labels: List<Label>, unused: List<Text> }
+// `labels` and `places` have one for each of the tree's events. `unused` names the definitions and
+// parts that the outcome doesn't depend on.
+pub type Expansion {
+  pub readonly tree: Tree,
+  pub readonly labels: List<Label>,
+  pub readonly unused: List<Text>,
+  pub readonly places: ProofOnly<List<Place>>,
+}
 
 type InstanceId = Size
 
@@ -34,9 +45,37 @@ type Expander {
   progress: Map<Site, Progress> = Map(),
   instances: List<Instance> = [],
   instance_ids: Map<Site, InstanceId> = Map(),
+
+  // The site and the place of each event, and the place of each instance.
+  sites: ProofOnly<List<Site>> = proof_only([]),
+  places: ProofOnly<List<Place>> = proof_only([]),
+  paths: ProofOnly<List<Place>> = proof_only([]),
 }
+  claim @paths.size == @instances.size and are_distinct(@paths)
+  claim every path in @paths { path.size >= 1 }
+  claim every id, instance in @instances { is_instance_sound(@document, @paths, id, instance) }
+  claim every id, instance in @instances { @instance_ids.get(instance.site) == id }
+  claim every site, id in @instance_ids { id < @instances.size and @instances[id].site == site }
+  claim @sites.size == @events.size and @places.size == @events.size and are_distinct(@places)
+  claim every id, site in @sites {
+    is_made(site.instance, @paths.size)
+      and id < @places.size
+      and @places[id] == place_of(@paths, site)
+  }
+  claim every id, site in @sites {
+    @progress.get(site) is some(:expanded(event)) and event == id
+  }
+  claim every site, progress in @progress {
+    if progress is :expanded(id) { id < @sites.size and @sites[id] == site }
+  }
+  claim every id, event in @events {
+    id < @places.size and is_as_written(@document, @places, @places[id], event)
+  }
 
 pub fn expand(document: Document, edit budget: Budget) -> Expansion {
+  claim if succeeds { has_clear_names(document) }
+  claim if succeeds { is_tree_of(document, result.tree.events, result.places) }
+
   names.check(document)
 
   var expander = Expander { document }
@@ -44,11 +83,24 @@ pub fn expand(document: Document, edit budget: Budget) -> Expansion {
   unused = expander.unused()
 
   // allow(slow-guard): the tree's rule is checked once, in one pass.
-  Expansion { tree: Tree { events: take expander.events }, labels: take expander.labels, unused }
+  Expansion {
+    tree: Tree { events: take expander.events },
+    labels: take expander.labels,
+    unused,
+    places: expander.places,
+  }
 }
 
 // Returns the same event each time that it's asked for a site, which is what shares a cause.
 fn Expander.event_at(edit self, site: Site, level: Size, edit budget: Budget) -> EventId {
+  proved require is_made(site.instance, @paths.size)
+  claim if succeeds { @extends(old self) }
+  claim if succeeds {
+    result < @places.size and @places[result] == place_of(@paths, site)
+  }
+
+  claim if succeeds and not (old @progress).has(site) { result == @events.size - 1 }
+
   // A few lines of parts can stand for a huge tree, so the work covers all that grows with it. Here
   // that's the length of a number in the outline.
   budget.spend(level)
@@ -82,7 +134,14 @@ fn Expander.event_at(edit self, site: Site, level: Size, edit budget: Budget) ->
     steps_for([label.name, label.description, label.part].sum(text => text?.size else 0))
   )
 
+  prove is_as_written(document, @places, place_of(@paths, site), event)
+  prove every id, other in @sites { @places[id] != place_of(@paths, site) } by {
+    sites_have_own_places(@paths, other, site)
+  }
+
   added = @events.size
+  @sites = proof_only(@sites + [site])
+  @places = proof_only(@places + [place_of(@paths, site)])
   @events.push(event)
   @labels.push(label)
   @progress[site] = :expanded(added)
@@ -90,12 +149,25 @@ fn Expander.event_at(edit self, site: Site, level: Size, edit budget: Budget) ->
 }
 
 fn Expander.expand_body(edit self, body: Site, level: Size, edit budget: Budget) -> (Event, Rule?) {
+  proved require is_made(body.instance, @paths.size)
+  claim if succeeds { @extends(old self) }
+  claim if succeeds {
+    follows_body(@document, @places, path_of(@paths, body.instance), body.definition, result.0)
+  }
+
   document = @document
   match document.definitions[body.definition].form {
     :fault => (:fault, none)
     :gate(rule, inputs) => {
       var causes = List<EventId>()
-      for input in inputs {
+      for at, input in inputs {
+        invariant @extends(old self) and causes.size == at
+        invariant every done, cause in causes {
+          cause < @places.size
+            and place_of_input(document, path_of(old @paths, body.instance), inputs[done])
+              == @places[cause]
+        }
+
         site = match input {
           :defined(definition) => Site { instance: body.instance, definition }
           :named(reference) => @site_of(body.instance, reference, edit budget)
@@ -117,9 +189,22 @@ fn Expander.site_of(
   written: Reference,
   edit budget: Budget,
 ) -> Site {
+  proved require is_made(reader, @paths.size)
+  claim if succeeds {
+    @only_adds_instances(old self) and is_made(result.instance, @paths.size)
+  }
+
+  claim if succeeds {
+    place_named(@document, path_of(old @paths, reader), written) == place_of(@paths, result)
+  }
+
   document = @document
   var within = reader, reference = written
   loop {
+    invariant identical(self, old self) and is_made(within, @paths.size)
+    invariant place_named(document, path_of(@paths, within), reference)
+      == place_named(document, path_of(@paths, reader), written)
+
     budget.spend(1 + reference.inner.size)
     match names.look_up(document, within.map(id => @instances[id].part), reference) {
       :parameter(index) => {
@@ -129,7 +214,12 @@ fn Expander.site_of(
       }
       :definition(first, inner, is_shared) => {
         var site = Site { instance: if is_shared { none } else { within }, definition: first }
-        for definition in inner {
+        spec start = place_of(@paths, site)
+        prove place_named(document, path_of(@paths, within), reference) == start + inner
+        for at, definition in inner {
+          invariant @only_adds_instances(old self) and is_made(site.instance, @paths.size)
+          invariant place_of(@paths, site) == start + inner[..at]
+
           site = Site { instance: @instance_at(site, edit budget), definition }
         }
 
@@ -141,6 +231,10 @@ fn Expander.site_of(
 
 // Returns the same instance each time that it's asked for a site.
 fn Expander.instance_at(edit self, site: Site, edit budget: Budget) -> InstanceId {
+  proved require is_made(site.instance, @paths.size)
+  claim if succeeds { @only_adds_instances(old self) }
+  claim if succeeds { result < @instances.size and @instances[result].site == site }
+
   if @instance_ids.get(site) is some(known) { return known }
 
   document = @document
@@ -159,6 +253,11 @@ fn Expander.instance_at(edit self, site: Site, edit budget: Budget) -> InstanceI
 
   name = @name_of(site) else panic("an instance has a name")
   budget.spend(steps_for(name.size))
+  prove every id, other in @instances { @paths[id] != place_of(@paths, site) } by {
+    sites_have_own_places(@paths, other.site, site)
+  }
+
+  @paths = proof_only(@paths + [place_of(@paths, site)])
   @instance_ids[site] = @instances.size
   @instances.push(Instance { site, part, name, arguments })
   @instances.size - 1

@@ -1,6 +1,7 @@
 // What a document means, for claims to speak of. It follows README.md's table, and uses none of the
 // code that looks up names or expands them.
-import ./notation { Definition, DefinitionId, Document, Name, Part, PartId, Reference }
+import ./notation { Definition, DefinitionId, Document, Input, Name, Part, PartId, Reference, Rule }
+import ./tree { Event }
 
 // The part that a definition is an instance of, or none if it's a fault or a gate.
 pub spec fn part_made_by(document: Document, id: DefinitionId) -> PartId? {
@@ -65,4 +66,104 @@ pub spec fn is_unambiguous(document: Document, part: Part) -> Bool {
 pub spec fn has_clear_names(document: Document) -> Bool {
   (every definition in document.definitions { uses_known_names(document, definition) })
     and every part in document.parts { is_unambiguous(document, part) }
+}
+
+// A place is one copy of a definition. It has the instances that the copy is inside, outermost
+// first, and then the definition itself. So `primary.cpu` and `backup.cpu` are two places, while
+// something that's defined outside any part has only one.
+pub type Place = List<DefinitionId>
+
+// The place that a reference stands for, when it's read in the instance at the place `reader`, or
+// outside any if that's empty. A parameter stands for its argument, as read where the `new` is.
+pub spec fn place_named(
+  document: Document,
+  reader: [DefinitionId],
+  reference: Reference,
+) -> [DefinitionId]? {
+  name = reference.first
+  if reader.last() is some(instance) {
+    part = part_made_by(document, instance)
+    if parameter_named(document, part, name) is some(index) {
+      definition = try document.definitions.get(instance)
+      :instance(_, arguments) = definition.form else return none
+      if not reference.inner.is_empty() { return none }
+      return place_named(document, reader[..reader.size - 1], try arguments.get(index))
+    }
+
+    if own_named(document, part, name) is some(own) {
+      return reader + [own] + try after_dots(document, own, reference.inner)
+    }
+  }
+
+  shared = try document.names.get(name.text)
+  [shared] + try after_dots(document, shared, reference.inner)
+}
+
+pub spec fn place_of_input(
+  document: Document,
+  reader: [DefinitionId],
+  input: Input,
+) -> [DefinitionId]? {
+  match input {
+    :defined(definition) => reader + [definition]
+    :named(reference) => place_named(document, reader, reference)
+  }
+}
+
+// Whether an event is the fault or the gate that `body` defines, as read in the instance `reader`.
+// `places` has the place of each event.
+pub spec fn follows_body(
+  document: Document,
+  places: [Place],
+  reader: [DefinitionId],
+  body: DefinitionId,
+  event: Event,
+) -> Bool {
+  definition = document.definitions.get(body) else return false
+  match definition.form {
+    :fault => event is :fault
+    :gate(rule, inputs) => event is :gate(gate)
+      and gate.needed == inputs_needed(rule, inputs.size)
+      and gate.inputs.size == inputs.size
+      and every at, input in gate.inputs {
+        input < places.size and place_of_input(document, reader, inputs[at]) == places[input]
+      }
+    :instance(_, _) => false
+  }
+}
+
+spec fn inputs_needed(rule: Rule, count: Int) -> Int {
+  if rule is :at_least(needed) { needed } else if rule is :all_of { count } else { 1 }
+}
+
+// Whether an event is what's written for its place. For an instance, that's its part's body.
+pub spec fn is_as_written(
+  document: Document,
+  places: [Place],
+  place: [DefinitionId],
+  event: Event,
+) -> Bool {
+  definition = place.last() else return false
+  if part_made_by(document, definition) is some(id) {
+    document.parts.get(id) is some(part) and follows_body(document, places, place, part.body, event)
+  } else {
+    follows_body(document, places, place[..place.size - 1], definition, event)
+  }
+}
+
+// Whether these events are the document's tree, if `places` has the place of each.
+// - Two inputs that name different places get different events, so instances stay separate.
+// - No place has two events, so a shared cause is one fault wherever it appears.
+pub spec fn is_tree_of(document: Document, events: [Event], places: [Place]) -> Bool {
+  places.size == events.size
+    and places.last() is some(last)
+    and last == [document.outcome]
+    and (every id, event in events { is_as_written(document, places, places[id], event) })
+    and are_distinct(places)
+}
+
+pub spec fn are_distinct(places: [Place]) -> Bool {
+  every later in 0..places.size {
+    every earlier in 0..later { places[earlier] != places[later] }
+  }
 }
