@@ -4,8 +4,8 @@ part expansion_proof
 
 import ./budget { Budget }
 import ./meaning {
-  Place, are_distinct, follows_body, has_clear_names, is_as_written, is_tree_of, part_made_by,
-  place_named, place_of_input,
+  Place, are_distinct, follows_body, full_name, has_clear_names, is_as_written, is_name_of,
+  is_tree_of, part_made_by, place_named, place_of_input,
 }
 import ./names
 import ./notation { DefinitionId, Document, Mistake, PartId, Reference, Rule, max_levels }
@@ -71,10 +71,18 @@ type Expander {
   claim every id, event in @events {
     id < @places.size and is_as_written(@document, @places, @places[id], event)
   }
+  claim @labels.size == @events.size
+  claim every id, label in @labels {
+    id < @places.size and is_name_of(@document, @places[id], label.name)
+  }
 
 pub fn expand(document: Document, edit budget: Budget) -> Expansion {
   claim if succeeds { has_clear_names(document) }
   claim if succeeds { is_tree_of(document, result.tree.events, result.places) }
+  claim if succeeds {
+    result.labels.size == result.places.size
+      and every id, label in result.labels { is_name_of(document, result.places[id], label.name) }
+  }
 
   names.check(document)
 
@@ -266,6 +274,9 @@ fn Expander.instance_at(edit self, site: Site, edit budget: Budget) -> InstanceI
 fn steps_for(text_size: Size) -> Size { steps_per_event + text_size / 8 }
 
 fn Expander.name_of(self, site: Site) -> Text? {
+  proved require is_made(site.instance, @paths.size)
+  claim is_name_of(@document, place_of(@paths, site), result)
+
   name = try @document.definitions[site.definition].name
   if site.instance is some(id) { "{@instances[id].name}.{name}" } else { name }
 }

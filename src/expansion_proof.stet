@@ -19,6 +19,7 @@ spec fn is_instance_sound(document: Document, paths: [Place], id: Int, instance:
   0 <= id < paths.size
     and is_made(instance.site.instance, id)
     and paths[id] == place_of(paths, instance.site)
+    and full_name(document, paths[id]) == instance.name.bytes
     and part_made_by(document, instance.site.definition) == instance.part
     and document.definitions.get(instance.site.definition) is some(definition)
     and definition.form is :instance(_, arguments)

@@ -73,6 +73,24 @@ pub spec fn has_clear_names(document: Document) -> Bool {
 // something that's defined outside any part has only one.
 pub type Place = List<DefinitionId>
 
+// A place's names, joined by dots. A gate that has no name of its own has none here either.
+pub spec fn full_name(document: Document, place: [DefinitionId]) -> [u8]? {
+  definition = try document.definitions.get(try place.last())
+  name = try definition.name
+  if place.size == 1 { return name.bytes }
+
+  outer = try full_name(document, place[..place.size - 1])
+  outer + ['.'] + name.bytes
+}
+
+pub spec fn is_name_of(document: Document, place: [DefinitionId], name: Text?) -> Bool {
+  if name is some(text) {
+    full_name(document, place) == text.bytes
+  } else {
+    full_name(document, place) is none
+  }
+}
+
 // The place that a reference stands for, when it's read in the instance at the place `reader`, or
 // outside any if that's empty. A parameter stands for its argument, as read where the `new` is.
 pub spec fn place_named(
