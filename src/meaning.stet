@@ -38,6 +38,36 @@ pub spec fn is_known(document: Document, within: PartId?, reference: Reference) 
   first is some(id) and after_dots(document, id, reference.inner) is not none
 }
 
+// The definition that has this name in the part `within`, or outside any part if that's none.
+spec fn defined_in(document: Document, within: PartId?, name: Text) -> DefinitionId? {
+  id = within else return document.names.get(name)
+  part = try document.parts.get(id)
+  part.names.get(name)
+}
+
+// Whether each definition is found by its name, in its own part. Then no name is defined twice.
+pub spec fn finds_each_definition(document: Document) -> Bool {
+  every id, definition in document.definitions {
+    if definition.name is some(name) { defined_in(document, definition.part, name) == id }
+  }
+}
+
+// Whether a name only finds a definition that has that name, and is in the same part.
+pub spec fn finds_nothing_else(document: Document) -> Bool {
+  are_names_in(document.definitions, none, document.names)
+    and every id, part in document.parts { are_names_in(document.definitions, id, part.names) }
+}
+
+pub spec fn are_names_in(
+  definitions: [Definition],
+  part: Int?,
+  names: Map<Text, DefinitionId>,
+) -> Bool {
+  every name, id in names {
+    id < definitions.size and definitions[id].name == name and definitions[id].part == part
+  }
+}
+
 // Whether each name in a definition stands for something, and an instance has the right arguments.
 pub spec fn uses_known_names(document: Document, definition: Definition) -> Bool {
   match definition.form {

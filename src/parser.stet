@@ -1,5 +1,8 @@
 // Reads the notation. README.md has its grammar.
+part parser_proof
+
 import scan
+import ./meaning { are_names_in, finds_each_definition, finds_nothing_else }
 import ./notation {
   Definition, DefinitionId, Document, Form, Input, Mistake, Name, Part, PartId, Reference, Rule,
   max_levels,
@@ -20,6 +23,8 @@ type Parser {
 }
 
 pub fn parse(text: Str) -> Document {
+  claim if succeeds { finds_each_definition(result) and finds_nothing_else(result) }
+
   var parser = Parser { input: scan.new(text, scan.Comments { line: "#" }) }
   outcome = parser.read_file() catch TooDeep(_) {
     fail parser.mistake("gates are nested more than {max_levels.with_commas()} deep")
@@ -36,8 +41,13 @@ pub fn parse(text: Str) -> Document {
 
 // Returns the outcome.
 fn Parser.read_file(edit self) -> DefinitionId {
+  proved require @is_settled()
+  claim if succeeds { @is_settled() }
+
   var outcome: DefinitionId? = none
   while @input.skip_to_token() is not none {
+    invariant @is_settled()
+
     at = @next_offset()
     if @eat_keyword("outcome") {
       if outcome is some(first) {
@@ -60,6 +70,9 @@ fn Parser.read_file(edit self) -> DefinitionId {
 }
 
 fn Parser.read_part(edit self) {
+  proved require @is_settled()
+  claim if succeeds { @is_settled() }
+
   name = @read_name("the part's name")
   if @part_names.get(name.text) is some(other) {
     line = @line_of(@parts[other].name.at)
@@ -86,6 +99,9 @@ fn Parser.read_part(edit self) {
 }
 
 fn Parser.read_definition(edit self) -> DefinitionId {
+  proved require @has_own_names()
+  claim if succeeds { @continues(old self) }
+
   name = @read_name("a name")
   @expect_equals_after(name)
   @read_named(name)
@@ -97,6 +113,9 @@ fn Parser.expect_equals_after(edit self, name: Name) {
 
 // Reads what follows `NAME =`.
 fn Parser.read_named(edit self, name: Name) -> DefinitionId {
+  proved require @has_own_names()
+  claim if succeeds { @continues(old self) }
+
   (description, form) = if @eat_keyword("new") {
     @read_instance()
   } else {
@@ -146,6 +165,9 @@ fn Parser.read_reference(edit self, first: Name) -> Reference {
 
 // Reads a fault or a gate. `wanted` says what may come here, for the message if it's neither.
 fn Parser.read_form(edit self, wanted: Str) -> (Text?, Form) {
+  proved require @has_own_names()
+  claim if succeeds { @continues(old self) }
+
   if @eat_keyword("fault") { return (@read_description(), :fault) }
 
   at = @next_offset()
@@ -173,12 +195,16 @@ fn Parser.read_rule(edit self) -> Rule? {
 // Reads what follows the rule of a gate that begins at `at`.
 fn Parser.read_gate(edit self, at: Size, rule: Rule) -> (Text?, Form) {
   max_depth max_levels
+  proved require @has_own_names()
+  claim if succeeds { @continues(old self) }
 
   description = @read_description()
   if not @input.eat_token("\{") { fail @mistake("expected `\{` and the gate's inputs") }
 
   var inputs = List<Input>()
   while not @input.eat_token("}") {
+    invariant @continues(old self)
+
     if @input.skip_to_token() is none {
       fail Mistake { at, message: "this gate has no closing `}`" }
     }
@@ -197,6 +223,9 @@ fn Parser.read_gate(edit self, at: Size, rule: Rule) -> (Text?, Form) {
 }
 
 fn Parser.read_input(edit self) -> Input {
+  proved require @has_own_names()
+  claim if succeeds { @continues(old self) }
+
   at = @next_offset()
   if @read_rule() is some(rule) {
     (description, form) = @read_gate(at, rule)
