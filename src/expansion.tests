@@ -148,6 +148,12 @@ test "parts that double sixty times run out of work, and not of memory" {
   expect expand_text(text) fails OutOfWork {}
 }
 
+test "long descriptions and long outline numbers count as work" {
+  text = each("outcome top = fault \"{"x".repeat(100_000)}\"", chain(200))
+  var budget = Budget { steps: 10_000 }
+  expect expand(parser.parse(text), edit budget) fails OutOfWork {}
+}
+
 fn channels_on(first: Str, second: Str) -> Text {
   combinations(
     "outcome top = all \{ a = new channel({first}), b = new channel({second}) }" + `

@@ -44,3 +44,13 @@ test "a very wide family doesn't overflow the stack" {
   pairs = families.both(families.any_of(0, 100_000), families.single(100_000), 2, edit budget)
   expect families.list(pairs, edit budget).size == 100_000
 }
+
+test "listing takes a step for each fault of each combination" {
+  var families = Families.new(120), budget = plenty(), all = families.any_of(20, 120)
+  for fault in reverse 0..20 {
+    all = families.both(families.single(fault), all, 21, edit budget)
+  }
+
+  budget = Budget { steps: 100 * 21 - 1 }
+  expect families.list(all, edit budget) fails OutOfWork {}
+}

@@ -74,6 +74,15 @@ test "a report says that the size limit cut it short, even if it found nothing" 
   })
 }
 
+test "the size limit is 3 unless it's given, and both limits have short names" with scenarios {
+  input = `outcome top = all { a = fault, b = fault, c = fault, d = fault }`
+  with_tool(() => {
+    expect run_command("", input: input).stdout.contains("by the size limit of 3 faults.")
+    expect run_command("-s 2", input: input).stdout.contains("by the size limit of 2 faults.")
+    expect run_command("-w 7", input: input).stdout.contains("by the work limit of 7 steps.")
+  })
+}
+
 test "wherever the work runs out, the report and the exit code say so" with scenarios {
   with_tool(() => {
     whole = run_command("alarm.ft")

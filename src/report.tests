@@ -213,3 +213,75 @@ test "a random document's report is the one that's worked out by substitution" (
   expect sections[2..] == by_size[..covered] + [expected.outline]
   expect by_size[covered..].all(section => section[0].ends_with(": none"))
 }
+
+// Returns the number that follows these words in a report.
+fn number_after(lines: [Text], words: Str) -> Int? {
+  rest = try lines.join("\n").cut_text(words).1.map(text => "{text}")
+  rest.cut(' ').0.to_int()
+}
+
+// Expects that a report with this much work has all that it says it has, compared with the report
+// `whole`, and that the caller is told of a limit exactly when the reader is.
+fn expect_honest(document: Document, limits: Limits, whole: [Text]) -> Work {
+  var lines = List<Text>()
+  work = write(document, limits, line => lines.push(line))
+  expect (work == :ran_out) == lines.any(line => line.contains("CUT SHORT by the work limit"))
+  if work == :enough { expect lines == whole }
+  if lines.any(line => line.contains("nothing was searched")) { return work }
+
+  covered = if lines.any(line => line.contains("Not even the search for single faults")) {
+    0
+  } else {
+    number_after(lines, "The list is whole up to ") else limits.max_size
+  }
+
+  first_untraced = number_after(lines, "by the work limit, from C") else Int.max_value()
+  var promised = List<Text>(), size = 0, combination = 0
+  for line in listing(whole) {
+    if not line.starts_with(" ") { size += 1 }
+    if line.starts_with("  C") { combination += 1 }
+    is_untraced = line.contains("! Common cause") and combination >= first_untraced
+    if size <= covered and not is_untraced { promised.push(line) }
+  }
+
+  expect listing(lines) == promised
+  work
+}
+
+// Returns the headings and the combinations.
+fn listing(lines: [Text]) -> List<Text> {
+  sections = lines.split_where(line => line.is_empty())
+  sections[2..sections.size - 1].flat_map(section => copy section)
+}
+
+// Tries limits from none at all up to enough, and then closes in on the least that's enough.
+fn expect_honest_at_any_limit(text: Str, max_size: MaxSize) {
+  document = parser.parse(text)
+  whole = report_lines(text, max_size)
+  var low = 0, high = 0
+  while expect_honest(document, Limits { max_size, max_work: high }, whole) == :ran_out {
+    (low, high) = (high, high + 20 + high / 4)
+  }
+
+  while high - low > 1 {
+    middle = (low + high) / 2
+    match expect_honest(document, Limits { max_size, max_work: middle }, whole) {
+      :ran_out => low = middle
+      :enough => high = middle
+    }
+  }
+}
+
+test "wherever the work runs out, a report has all that it says it has" (seed: u32) {
+  expect_honest_at_any_limit(notation_for(model.random_tree(seed)), 6)
+}
+
+test "a report says where tracing stopped, however its search ended" {
+  // The 64 triples take longer to trace than to find, and the sets of six take longer still.
+  faults = List.filled_by(8, n => "f{n} = fault").join(" ")
+  text = "part p = any \{ {faults} } part q = at least 5 \{ {faults} }" + `
+    outcome top = all { s = fault, s, any { all { a = new p, b = new p }, c = new q } }
+    `
+
+  expect_honest_at_any_limit(text, each(3, 6))
+}

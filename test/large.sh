@@ -23,6 +23,7 @@ expect_report 0 'Combinations of 3 faults: 161,700'
   echo 'outcome top = all { a = new channel, b = new channel, c = new channel }'
   echo 'clock = fault part channel = any { clock'; faults 1000; echo '}'
 } > in
+expect_report 3 'CUT SHORT by the work limit of 10,000,000 steps.'
 expect_report 3 'The list is whole up to 2 faults.'
 expect_report 3 'Common cause: clock is behind 1.1, 1.2 and 1.3'
 
