@@ -137,6 +137,12 @@ expect refusal(`outcome top = new p part p = any { clock = fault } clock = fault
 expect refusal(`outcome top = new p part p = any { a = new q } part q = any { b = new p }`)
   == "1:63: the part `p` contains an instance of itself"
 
+test "a part that contains itself is refused where a long circle closes" {
+  parts = List.filled_by(6, n => "part p{n} = any \{ a = new p{(n + 1) % 6} }")
+  expect refusal("outcome top = new p0\n{parts.join("\n")}")
+    == "7:17: the part `p0` contains an instance of itself"
+}
+
 expect refusal(`outcome top = new p part p = any { top }`) == "1:9: `top` is among its own causes"
 
 test "parts that double sixty times run out of work, and not of memory" {

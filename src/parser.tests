@@ -41,6 +41,23 @@ test "a name may begin with a reserved word" {
     == "accepted"
 }
 
+test "a name may have any ASCII letter or digit" {
+  name = "abcdefghijklmnopqrstuvwxyz-ABCDEFGHIJKLMNOPQRSTUVWXYZ_0123456789"
+  expect parse("outcome {name} = fault").definitions[0].name == name
+}
+
+test "no reserved word can be a name" {
+  word = each("all", "any", "at", "fault", "new", "outcome", "part")
+  expect refusal("outcome {word} = fault")
+    == "1:9: expected a name, but `{word}` is a reserved word"
+}
+
+test "a description can't have a character that would rewrite the report on a terminal" {
+  control = each("\u{0}", "\u{8}", "\u{1b}", "\u{7f}", "\u{9b}", "\u{202e}")
+  expect refusal("outcome a = fault \"{control}\"")
+    == "1:20: a description can't have a tab or a control character"
+}
+
 expect refusal("a = fault")
   == "1:10: there's no outcome. Write one as `outcome NAME = any \{ ... }`"
 
@@ -66,6 +83,9 @@ expect refusal("outcome a = at most 1 \{ b }") == "1:16: expected `least` after 
 expect refusal("outcome a = at least 3 \{ b c }")
   == "1:13: this gate needs 3 inputs, but has only 2"
 
+expect refusal("outcome a = at least 9 \{ b c }")
+  == "1:13: this gate needs 9 inputs, but has only 2"
+
 expect refusal("outcome a = fault \"b\n\"")
   == "1:19: this description has no closing quote on its line"
 
@@ -81,6 +101,7 @@ expect refusal(`outcome a = any { new p }`)
   == "1:19: an instance needs a name, as in `NAME = new PART`"
 
 expect refusal("part p(a.b) = fault") == "1:8: a parameter's name can't have a dot"
+expect refusal("part p(a.b.c) = fault") == "1:8: a parameter's name can't have a dot"
 expect refusal(`outcome a = any { b. }`) == "1:22: expected a name after the dot"
 
 test "a gate's count has to be a number from 1 up" {
