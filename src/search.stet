@@ -105,6 +105,12 @@ fn search_up_to(tree: Tree, size: Size, edit budget: Budget, scenario: Scenario)
       :gate(gate) => gate_family(edit families, gate, causes, size, edit budget)
     }
 
+    // One more event leaves the earlier ones as they were. Without this, the proof is slow to find.
+    spec occurred = occurrences(tree.events[..id + 1], scenario)
+    prove occurred[..id] == occurrences(tree.events[..id], scenario)
+
+    // The new family stands for the new event.
+    prove stands_for(families, family, occurred[id], size)
     causes.push(family)
   }
 
