@@ -142,6 +142,7 @@ fn Expander.event_at(edit self, site: Site, level: Size, edit budget: Budget) ->
     steps_for([label.name, label.description, label.part].sum(text => text?.size else 0))
   )
 
+  // The site was marked as begun all this time, so nothing below it made an event for its place.
   prove is_as_written(document, @places, place_of(@paths, site), event)
   prove every id, other in @sites { @places[id] != place_of(@paths, site) } by {
     sites_have_own_places(@paths, other, site)
@@ -261,6 +262,8 @@ fn Expander.instance_at(edit self, site: Site, edit budget: Budget) -> InstanceI
 
   name = @name_of(site) else panic("an instance has a name")
   budget.spend(steps_for(name.size))
+
+  // No instance has this site yet, so none has its place.
   prove every id, other in @instances { @paths[id] != place_of(@paths, site) } by {
     sites_have_own_places(@paths, other.site, site)
   }

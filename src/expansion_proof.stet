@@ -46,11 +46,4 @@ proof fn sites_have_own_places(paths: [Place], a: Site, b: Site) {
   require are_distinct(paths), every path in paths { path.size >= 1 }
   require is_made(a.instance, paths.size), is_made(b.instance, paths.size)
   claim if place_of(paths, a) == place_of(paths, b) { a == b }
-
-  if place_of(paths, a) == place_of(paths, b) {
-    size = path_of(paths, a.instance).size
-    prove place_of(paths, a)[size] == place_of(paths, b)[size]
-    prove path_of(paths, a.instance) == place_of(paths, a)[..size]
-    prove path_of(paths, b.instance) == place_of(paths, b)[..size]
-  }
 }

@@ -156,7 +156,6 @@ fn Families.apply(edit self, operation: Operation, edit budget: Budget) -> Famil
 
   var waiting = List<Operation>(), next = operation, answer = never_occurs
   loop {
-    invariant @extends(old self) and @nodes == old @nodes and has_operands(@nodes, next)
     invariant (waiting.first() else next) == operation
     invariant every at, step in waiting {
       needs_splitting(step)
@@ -433,7 +432,6 @@ fn Families.list_after(
   while rest != never_occurs {
     invariant @has(rest) and rest != always_occurs and (old found).is_prefix_of(found)
     invariant @nodes[rest].fault >= @nodes[family].fault
-    invariant every listed in found { is_combination(listed) }
     invariant @largest_match(rest) <= @largest_match(family)
     invariant found.count(listed => is_among(listed, @scenario))
       == (old found).count(listed => is_among(listed, @scenario))

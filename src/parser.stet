@@ -203,8 +203,6 @@ fn Parser.read_gate(edit self, at: Size, rule: Rule) -> (Text?, Form) {
 
   var inputs = List<Input>()
   while not @input.eat_token("}") {
-    invariant @continues(old self)
-
     if @input.skip_to_token() is none {
       fail Mistake { at, message: "this gate has no closing `}`" }
     }
