@@ -32,7 +32,8 @@
 - A part can't define a name, or have a parameter, that's also defined outside it. It has to use each
   of its parameters, and a dot can't follow one.
 - Definitions and parts that the outcome doesn't use are named at the top of the report. Their names
-  are still checked, but a circle among them isn't refused.
+  are still checked, but a circle among them isn't refused. An instance that's only reached by a dot
+  is named there, and its part isn't.
 - A gate that has no inputs, or fewer than it needs, is refused, and so is `at least 0`.
 - An instance has its part's description, unless it's given its own.
 - A description is one line with no tabs or control characters. `\"` and `\\` are its only escapes.

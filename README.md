@@ -86,19 +86,53 @@ list is whole.
 
 ## What's proved, and what's tested
 
-These are **proved** of the search's result, for every expanded tree and any limits (src/search.stet):
+These are **proved**, for every document and any limits. They're about runs that finish.
+
+**Names** (src/parser.stet and src/names.stet). src/meaning.stet says what the notation means.
+
+- In a file that's accepted, no name is defined twice in one part, or twice outside any. Each
+  definition is found by its own name, and a name finds nothing else.
+- A document is only expanded if every name that it uses is defined, each dot follows an instance
+  whose part defines the next name, and each instance has as many arguments as its part has
+  parameters. No name in a part is also a name outside it, or also one of its parameters.
+
+The proof starts from the parser's list of definitions. That this list says what the text says (each
+gate's rule and inputs, and the part that it's in) is only tested, and so is that a correct file is
+accepted.
+
+**Sharing** (src/expansion.stet).
+
+- A definition outside any part is at most one event in the tree, and one in a part is at most one
+  for each instance. So a shared cause is one fault wherever it appears.
+- The tree's top is the outcome. Each event is the fault or the gate that was written for it, and a
+  gate's inputs are the very ones that it names, through any parameters and dots. So separate
+  instances stay separate.
+- An event is labeled with the names of the instances that it's in and then its own, as in
+  `primary.cpu`, unless it's a gate with no name.
+
+**The search** (src/search.stet). These also hold of the list that the report prints from.
 
 - If some faults cause the outcome, and there are no more of them than the size that was covered, a
   listed combination is among them. If the search is called complete, that holds for any number.
-- Every listed combination causes the outcome.
+- Every listed combination causes the outcome, and is no larger than the size that was covered.
 - No listed combination contains another, and none is listed twice.
-- Unless the search is complete or says that the work ran out, it covered the size that you chose.
+- No combination is empty or has the same fault twice, and they're in order of size.
+
+Unless the search is complete or says that the work ran out, it covered the size that you chose.
+
+**The report** (src/report.stet) calls its printing once for each combination, in that order, and
+gives each heading all the combinations of its size and no others. The proof stops before the words.
+
+That each gate comes after its inputs, and needs from one to all of them, is **checked at run time**.
 
 These are only **tested**:
 
-- Reading and expanding the notation, so that a shared cause is one fault and instances stay
-  separate. Random documents are compared with plain substitution, and each refusal has an example.
-- Printing the search's result, the outline's numbers and the common causes. For random trees, the
-  printed combinations are compared with trying every set of faults.
-- That the search ends, doesn't crash and gets far within its work limit. test/large.sh tries
+- Reading the text. Random documents that use the whole notation are compared with plain
+  substitution, each of their names is mistyped in turn, and each refusal has an example.
+- The report's words: the order of combinations within one size, the outline's numbers, notes and
+  descriptions, the common causes and the unused names. For random documents and trees, these are
+  compared with substitution and with trying every set of faults.
+- That a report says `CUT SHORT`, and the exit code agrees. At limits from no work up to enough, a
+  report has to have all that it says it has.
+- That the program ends, doesn't crash and gets far within its work limit. test/large.sh tries
   200,000 faults, 1,000 levels and trees that are too large to list or expand.
