@@ -292,7 +292,8 @@ test "a name that's mistyped anywhere in a document is refused there" (seed: u32
 
 test "a new name is refused exactly when the file or any part already has it" (seed: u32) {
   text = random_document(seed).text
+  words = text.split_in(ascii_set(" \n.,()")).list()
   for name in ["t1", "t9", "n0", "n3", "x0", "x2"] {
-    expect (refusal("{text}\n{name} = fault") != "accepted") == text.contains(name)
+    expect (refusal("{text}\n{name} = fault") != "accepted") == words.has(name)
   }
 }
