@@ -120,10 +120,10 @@ accepted.
 
 Unless the search is complete or says that the work ran out, it covered the size that you chose.
 
-**The report** (src/report.stet) calls its printing once for each combination, in that order, and
-gives each heading all the combinations of its size and no others. The proof stops before the words.
+**The report** (src/report.stet) goes through the combinations once each, in that order, and gives
+each heading all those of its size and no others. The proof stops before the words that it prints.
 
-That each gate comes after its inputs, and needs from one to all of them, is **checked at run time**.
+That each gate comes after its inputs, and needs one to all of them, is **checked at run time**.
 
 These are only **tested**:
 
