@@ -131,6 +131,17 @@ test "a mistake is reported with its place, and no report is printed" with scena
   })
 }
 
+test "a fault on the line after a comment isn't lost to a lone CR" with scenarios {
+  input = "outcome top = any \{\n  all \{ a = fault, b = fault } # both\r  supply = fault\n}"
+  with_tool(() => {
+    expect run_command("", input: input) == CommandResult {
+      exit_code: 1,
+      stderr: "faulttree: standard input:2:38: a comment's line has to end with LF or CR LF, "
+        + "and this is another kind of line break\n",
+    }
+  })
+}
+
 test "unreadable input and bad options exit with 2" with scenarios {
   with_tool(() => {
     expect run_command("x")
