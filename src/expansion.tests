@@ -281,6 +281,23 @@ test "expansion agrees with substitution, and each name is exactly one event" (s
   expect Set.of(labeled).size == labeled.size
 }
 
+// These are all of Unicode's line breaks, and the CR CR LF of a file that was converted twice.
+test "however a line ends, the document means the same, or is refused there" (seed: u32) {
+  document = random_document(seed)
+  ending = each("\r\n", "\r\r\n", "\r", "\u{b}", "\u{c}", "\u{85}", "\u{2028}", "\u{2029}")
+  for at, byte in document.text.bytes {
+    if byte != '\n' { continue }
+
+    text = "{document.text[..at]}{ending}{document.text[at + 1..]}"
+    expansion = expand_text(text) catch Mistake(mistake) {
+      expect mistake.at == at and not ending.ends_with("\n")
+      continue
+    }
+
+    expect written_out(expansion, expansion.tree.outcome()) == document.outcome
+  }
+}
+
 test "a name that's mistyped anywhere in a document is refused there" (seed: u32) {
   document = random_document(seed)
   for at in document.uses {
