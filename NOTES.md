@@ -38,4 +38,5 @@
 - An instance has its part's description, unless it's given its own.
 - A description is one line with no tabs or control characters. `\"` and `\\` are its only escapes.
 - A tree that's more than 1,000 levels deep may be refused, since it could overflow the stack.
-- Input is UTF-8, and may have a byte-order mark and CR LF line ends.
+- Input is UTF-8, and may have a byte-order mark and CR LF line ends. After a `#`, any other
+  line break, such as a lone CR, is refused if more text follows it before the next LF.

@@ -25,6 +25,7 @@ type Parser {
 pub fn parse(text: Str) -> Document {
   claim if succeeds { finds_each_definition(result) and finds_nothing_else(result) }
 
+  check_comment_ends(text)
   var parser = Parser { input: scan.new(text, scan.Comments { line: "#" }) }
   outcome = parser.read_file() catch TooDeep(_) {
     fail parser.mistake("gates are nested more than {max_levels.with_commas()} deep")
@@ -37,6 +38,28 @@ pub fn parse(text: Str) -> Document {
     part_names: take parser.part_names,
     outcome,
   }
+}
+
+// A comment runs to the next LF. Some editors start a line at other characters too, and would show
+// the rest of the comment as notation. Either reading could hide a fault, so neither is chosen.
+fn check_comment_ends(text: Str) {
+  var input = scan.new(text)
+  while not input.is_at_end() {
+    _ = input.eat_until('#')
+    _ = input.eat_chars_while(c => not is_line_break(c))
+    at = input.offset()
+    if input.eat_until('\n').chars.any(c => not c.is_space()) {
+      fail Mistake {
+        at,
+        message: "a comment's line has to end with LF or CR LF, "
+          + "and this is another kind of line break",
+      }
+    }
+  }
+}
+
+fn is_line_break(c: Char) -> Bool {
+  c is '\n' | '\r' | '\u{b}' | '\u{c}' | '\u{85}' | '\u{2028}' | '\u{2029}'
 }
 
 // Returns the outcome.
