@@ -285,3 +285,9 @@ test "a report says where tracing stopped, however its search ended" {
 
   expect_honest_at_any_limit(text, each(3, 6))
 }
+
+test "a long description that the outline repeats counts as work each time" {
+  text = "outcome top = any \{ s = fault \"{"x".repeat(100_000)}\" {"s ".repeat(1_000)} }"
+  limits = Limits { max_size: 1, max_work: 100_000 }
+  expect write(parser.parse(text), limits, _ => {}) == :ran_out
+}
