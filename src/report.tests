@@ -291,3 +291,51 @@ test "a long description that the outline repeats counts as work each time" {
   limits = Limits { max_size: 1, max_work: 100_000 }
   expect write(parser.parse(text), limits, _ => {}) == :ran_out
 }
+
+// The bytes in a report. Common causes are apart, since they have their own allowance of work.
+data Printed { causes: Int = 0, rest: Int = 0 }
+
+fn measure(document: Document, max_work: Size) -> Printed {
+  var printed = Printed {}
+  _ = write(document, Limits { max_size: 3, max_work }, line => {
+    if line.trim_start().starts_with("!") {
+      printed.causes += line.size
+    } else {
+      printed.rest += line.size
+    }
+  })
+
+  printed
+}
+
+// In these, `<` and `>` enclose what may be deep, `$` may lengthen a name, and `?` may be a
+// description. The first repeats a fault in the outline, the second in many combinations, and the
+// third in many common causes.
+fn repetitive_documents() -> List<Text> {
+  faults = List.filled_by(300, n => "f{n} = fault")
+  [
+    "outcome top = any \{ <s$ = fault ?> {"s$ ".repeat(40_000)} }",
+    "outcome top = all \{ <s$ = fault ?> a = new p, b = new p } part p = any \{ {faults.join(" ")} }",
+    "outcome top = all \{ <all \{ s$ = fault {"s$ ".repeat(500)} }> a = new p, b = new p } "
+      + "part p = any \{ {faults[..12].join(" ")} }",
+  ]
+}
+
+test "whatever is long and wherever it's repeated, a report has at most 120 bytes a step" {
+  shape = each(0..3)
+  (levels, name, description) = each((600, 0, 0), (0, 1_000, 0), (0, 0, 1_000))
+  text = repetitive_documents()[shape]
+    .replace("<", "any \{ ".repeat(levels))
+    .replace(">", " }".repeat(levels))
+    .replace("$", "x".repeat(name))
+    .replace("?", "\"{"x".repeat(description)}\"")
+
+  // Try the limits that are just too low for the whole report.
+  document = parser.parse(text)
+  whole = measure(document, 10_000_000)
+  for bytes in [whole.causes, whole.rest] {
+    max_work = max(bytes / 121, 10)
+    printed = measure(document, max_work)
+    expect max(printed.causes, printed.rest) <= 120 * max_work
+  }
+}
