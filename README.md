@@ -71,7 +71,8 @@ are unknown, defined twice or among their own causes are refused.
 
 - `-s`, `--max-size N` is the most faults in a combination, and is 3 by default.
 - `-w`, `--max-work STEPS` limits the work. The default of 10,000,000 takes up to a few seconds and
-  a few hundred megabytes. Steps are counted, so a report is the same on every machine.
+  a few hundred megabytes of memory. Steps are counted, so a report is the same on every machine.
+  Printing counts too, so the limit also bounds a report's length, by default to 2 GB or so.
 
 The report says `CUT SHORT` if either limit stopped the search, and gives the size up to which the
 list is whole.

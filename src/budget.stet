@@ -1,5 +1,8 @@
 // Work is counted in steps and not in seconds, so that a report is the same on every machine.
 
+// Reading or printing this much text takes about as long as a step.
+const bytes_per_step = 100
+
 pub data Budget { steps: Size }
 
 pub data OutOfWork {}
@@ -8,3 +11,6 @@ pub fn Budget.spend(edit self, steps: Size) {
   if steps > @steps { fail OutOfWork {} }
   @steps -= steps
 }
+
+// Text of an ordinary length is free, since the step that handles it covers it.
+pub fn Budget.spend_on_text(edit self, bytes: Size) { @spend(bytes / bytes_per_step) }

@@ -17,16 +17,23 @@ type Tracer {
 type Effects { faults: List<EventId>, counts: Map<EventId, Size> }
 
 // Returns each combination's common causes. If the work runs out, that's just the first ones'.
+// `width` gives the bytes that it takes to print one, since that counts as work too.
 pub fn trace(
   tree: Tree,
   combinations: [Combination],
+  width: fn(CommonCause) -> Size,
   edit budget: Budget,
 ) -> List<List<CommonCause>> {
   tracer = Tracer(tree)
   var traced = List<List<CommonCause>>()
   for combination in combinations {
-    causes = tracer.common_causes(combination, edit budget) catch OutOfWork(_) { break }
-    traced.push(causes)
+    {
+      causes = tracer.common_causes(combination, edit budget)
+      for cause in causes { budget.spend_on_text(width(cause)) }
+      traced.push(causes)
+    } catch OutOfWork(_) {
+      break
+    }
   }
 
   traced

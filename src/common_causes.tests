@@ -2,7 +2,7 @@ import ./model { gate, random_tree }
 
 fn trace_all(tree: Tree, combinations: [Combination]) -> List<List<CommonCause>> {
   var budget = Budget { steps: 10_000_000 }
-  trace(tree, combinations, edit budget)
+  trace(tree, combinations, _ => 0, edit budget)
 }
 
 test "a supply that fails two voters of three is a common cause, and their own faults aren't" {
@@ -27,6 +27,6 @@ test "tracing agrees with working out every event, as far as its work lasts" (
   expect trace_all(tree, combinations) == expected
 
   var budget = Budget { steps }
-  partial = trace(tree, combinations, edit budget)
+  partial = trace(tree, combinations, _ => 0, edit budget)
   expect partial == expected[..partial.size]
 }

@@ -37,26 +37,24 @@ pub fn write<E>(
   scenario: Scenario = any_scenario(),
 ) -> Work {
   var budget = Budget { steps: limits.max_work }
-  expanded = expansion.expand(document, edit budget) catch OutOfWork(_) {
+  (expanded, outline, widths) = lay_out(document, edit budget) catch OutOfWork(_) {
     print(work_limit_line(limits))
     print("The tree is too large to expand, so nothing was searched. Raise --max-work.")
     return :ran_out
   }
 
-  findings = search.search(expanded.tree, limits.max_size, edit budget, scenario)
+  findings = search.search(expanded.tree, widths, limits.max_size, edit budget, scenario)
 
   // Tracing has its own allowance, so that what a stopped search did find is still explained.
   budget = Budget { steps: limits.max_work }
-  traced = common_causes.trace(expanded.tree, findings.combinations, edit budget)
+  traced = common_causes.trace(
+    expanded.tree,
+    findings.combinations,
+    cause => common_cause_text(expanded, outline, cause).size,
+    edit budget,
+  )
 
-  report = Report {
-    outline: Outline(expanded.tree),
-    expansion: expanded,
-    findings,
-    traced,
-    scenario,
-  }
-
+  report = Report { expansion: expanded, findings, traced, outline, scenario }
   report.write_summary(limits, print)
   report.write_combinations(print)
   report.write_outline(print)
@@ -65,6 +63,22 @@ pub fn write<E>(
   } else {
     :enough
   }
+}
+
+// Also returns each event's width: the bytes of its title and its number, which are printed
+// wherever it's mentioned. Expanding pays for the first mention, and this for the outline's others.
+fn lay_out(document: Document, edit budget: Budget) -> (Expansion, Outline, List<Size>) {
+  expanded = expansion.expand(document, edit budget)
+  outline = Outline(expanded.tree)
+  widths: List<Size> = List.filled_by(expanded.labels.size, event => {
+    title(expanded.labels[event]).size + outline.number(event).size
+  })
+
+  for entry in outline.entries {
+    if entry.is_repeat { budget.spend_on_text(widths[entry.event]) }
+  }
+
+  (expanded, outline, widths)
 }
 
 fn Report.is_fully_traced(self) -> Bool { @traced.size == @findings.combinations.size }
@@ -156,13 +170,13 @@ fn Report.write_combination<E>(self, index: Size, print: fn(Str) fails E) {
 
   causes = @traced.get(index) else return
   for cause in causes {
-    print("  {"!".pad_start(tag.size)} {@common_cause_text(cause)}")
+    print("  {"!".pad_start(tag.size)} {common_cause_text(@expansion, @outline, cause)}")
   }
 }
 
-fn Report.common_cause_text(self, cause: CommonCause) -> Text {
-  fault = @expansion.labels[cause.fault].name else panic("a fault has a name")
-  gate = @outline.number(cause.gate)
+fn common_cause_text(expanded: Expansion, outline: Outline, cause: CommonCause) -> Text {
+  fault = expanded.labels[cause.fault].name else panic("a fault has a name")
+  gate = outline.number(cause.gate)
   var inputs = cause.inputs.map(index => "{gate}.{index + 1}")
   last = inputs.pop() else panic("a common cause has several inputs")
   "Common cause: {fault} is behind {inputs.join(", ")} and {last}, which gate {gate} counts as separate."

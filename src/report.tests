@@ -286,6 +286,14 @@ test "a report says where tracing stopped, however its search ended" {
   expect_honest_at_any_limit(text, each(3, 6))
 }
 
+test "a report has all that it says it has when printing is what runs out of work" {
+  faults = List.filled_by(4, n => "f{n} = fault").join(" ")
+  long = "s".repeat(2_000)
+  text =
+    "part p = any \{ {faults} } outcome top = all \{ {long} = fault, {long}, a = new p, b = new p }"
+  expect_honest_at_any_limit(text, 3)
+}
+
 test "a long description that the outline repeats counts as work each time" {
   text = "outcome top = any \{ s = fault \"{"x".repeat(100_000)}\" {"s ".repeat(1_000)} }"
   limits = Limits { max_size: 1, max_work: 100_000 }

@@ -50,8 +50,10 @@ pub spec fn is_in_order_of_size(findings: Findings) -> Bool {
 }
 
 // Searches one size after another, so that the smaller sizes are whole if the work runs out.
+// `widths` has the bytes that it takes to print each event, since that counts as work too.
 pub fn search(
   tree: Tree,
+  widths: [Size],
   max_size: MaxSize,
   edit budget: Budget,
   scenario: Scenario = any_scenario(),
@@ -68,7 +70,11 @@ pub fn search(
   var findings = Findings { combinations: [], covered_size: 0, ending: :size_limit }
   while findings.ending is :size_limit and findings.covered_size < max_size {
     size = findings.covered_size + 1
-    findings = search_up_to(tree, size, edit budget, scenario) catch OutOfWork(_) {
+    findings = {
+      found = search_up_to(tree, size, edit budget, scenario)
+      spend_on_printing(found.combinations, size, widths, edit budget)
+      found
+    } catch OutOfWork(_) {
       findings.ending = :work_limit
       break
     }
@@ -76,6 +82,14 @@ pub fn search(
 
   findings.combinations.sort_by_int(combination => combination.size)
   findings
+}
+
+// Those of smaller sizes have been paid for already.
+fn spend_on_printing(combinations: [Combination], size: Size, widths: [Size], edit budget: Budget) {
+  for combination in combinations {
+    if combination.size < size { continue }
+    for fault in combination { budget.spend_on_text(widths[fault]) }
+  }
 }
 
 fn search_up_to(tree: Tree, size: Size, edit budget: Budget, scenario: Scenario) -> Findings {
