@@ -5,7 +5,7 @@ set -eu
 # Runs the program on the file `in`, and checks its exit code and a line of its report.
 expect_report() {
   code=0
-  "$PROGRAM" in > out || code=$?
+  timeout 60 "$PROGRAM" in > out || code=$?
   [ "$code" = "$1" ] || { echo "expected exit code $1 for '$2', but got $code"; exit 1; }
   grep -qF -- "$2" out || { echo "expected '$2', but got: $(head out)"; exit 1; }
 }
@@ -39,5 +39,20 @@ expect_report 0 'Single faults: 1,000'
 {
   echo 'outcome top = new p1 part p61 = fault'
   seq 60 | awk '{ print "part p" $1 " = any { a = new p" $1 + 1 ", b = new p" $1 + 1 " }" }'
+} > in
+expect_report 3 'The tree is too large to expand'
+
+# Each of 32,768 instances looks up a name of 20 MB, which is never printed.
+{
+  long=$(head -c 20000000 /dev/zero | tr '\0' n)
+  echo "outcome top = new p1 part p16 = any { k.f } k = new $long part $long = any { f = fault }"
+  seq 15 | awk '{ print "part p" $1 " = any { a = new p" $1 + 1 ", b = new p" $1 + 1 " }" }'
+} > in
+expect_report 3 'The tree is too large to expand'
+
+# Each of 400,000 parameters is looked for among the others.
+{
+  parameters=$(seq 400000 | sed 's/^/x/')
+  echo "outcome top = fault part p($parameters) = any { $parameters }"
 } > in
 expect_report 3 'The tree is too large to expand'
