@@ -160,6 +160,36 @@ test "long descriptions and long outline numbers count as work" {
   expect expand(parser.parse(text), edit budget) fails OutOfWork {}
 }
 
+// Expects that a document is expanded, but not once a name that it reads 1,000 times is very long.
+fn expect_reading_counts(text: Str, name: Str) {
+  expect expand_text(text) succeeds
+  expect expand_text(text.replace(name, "x".repeat(200_000))) fails OutOfWork {}
+}
+
+test "any name that each instance looks up counts as work by its length" {
+  instances = List.filled_by(1_000, n => "i{n} = new p(a)").join(" ")
+  text = "outcome top = any \{ {instances} }" + `
+    part p(PARAMETER) = any { PARAMETER, SHARED, INSTANCE.INNER }
+    a = fault
+    SHARED = fault
+    INSTANCE = new PART
+    part PART = any { INNER = fault }
+    `
+
+  expect_reading_counts(text, each("PARAMETER", "SHARED", "INSTANCE", "INNER", "PART"))
+}
+
+test "what a lookup reads on its way counts as work, even if the outcome doesn't use it" {
+  others = List.filled_by(1_000, n => "x{n}").join(" ")
+  text = each(
+    "part LONG = any \{ f = fault } a = new LONG spare = any \{ {"a.f ".repeat(1_000)} }",
+    "part p(LONG, x) = any \{ LONG {"x ".repeat(1_000)} }",
+    "part p(LONG {others}) = any \{ LONG {others} }",
+  )
+
+  expect_reading_counts("outcome top = fault {text}", "LONG")
+}
+
 fn channels_on(first: Str, second: Str) -> Text {
   combinations(
     "outcome top = all \{ a = new channel({first}), b = new channel({second}) }" + `
