@@ -22,6 +22,7 @@
 - A size that the work limit interrupts isn't listed at all, so every heading's count is exact.
   Expanding the notation and listing the combinations count as work too, and so does printing: a
   step for each full 100 bytes of a name, description and outline number, each time it's mentioned.
+  Looking up a name is counted by the bytes that it reads, at the same rate.
 - Combinations are in order of size, and then in the outline's order. Each one's faults are in the
   outline's order too. Its common causes are listed by fault, with inner gates before outer ones.
 - A fault is called a common cause at a gate that needs several inputs if the combination sets that

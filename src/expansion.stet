@@ -84,7 +84,7 @@ pub fn expand(document: Document, edit budget: Budget) -> Expansion {
       and every id, label in result.labels { is_name_of(document, result.places[id], label.name) }
   }
 
-  names.check(document)
+  names.check(document, edit budget)
 
   var expander = Expander { document }
   _ = expander.event_at(Site { instance: none, definition: document.outcome }, 1, edit budget)
@@ -215,7 +215,7 @@ fn Expander.site_of(
       == place_named(document, path_of(@paths, reader), written)
 
     budget.spend(1 + reference.inner.size)
-    match names.look_up(document, within.map(id => @instances[id].part), reference) {
+    match names.look_up(document, within.map(id => @instances[id].part), reference, edit budget) {
       :parameter(index) => {
         instance = @instances[within else panic("only a part has parameters")]
         reference = instance.arguments[index]

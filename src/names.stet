@@ -1,4 +1,5 @@
 // Says what each name in a document stands for.
+import ./budget { Budget }
 import ./meaning {
   after_dots, has_clear_names, is_known, is_unambiguous, own_named, parameter_named, part_made_by,
   uses_known_names,
@@ -12,8 +13,14 @@ pub type Meaning =
   | parameter(Size)
 
 // Looks up a reference that's written in the part `within`, or outside any.
-pub fn look_up(document: Document, within: PartId?, reference: Reference) -> Meaning {
-  claim succeeds == is_known(document, within, reference)
+pub fn look_up(
+  document: Document,
+  within: PartId?,
+  reference: Reference,
+  edit budget: Budget,
+) -> Meaning {
+  claim if succeeds { is_known(document, within, reference) }
+  claim if fails Mistake(_) { not is_known(document, within, reference) }
   claim if succeeds {
     parameter = parameter_named(document, within, reference.first)
     own = own_named(document, within, reference.first)
@@ -27,7 +34,9 @@ pub fn look_up(document: Document, within: PartId?, reference: Reference) -> Mea
   }
 
   name = reference.first
-  if within is some(part) and document.parts[part].find_parameter(name.text) is some(index) {
+  budget.spend_on_text(name.text.size)
+  if within is some(part)
+      and find_parameter(document.parts[part], name, edit budget) is some(index) {
     if not reference.inner.is_empty() {
       fail Mistake {
         at: name.at,
@@ -45,7 +54,7 @@ pub fn look_up(document: Document, within: PartId?, reference: Reference) -> Mea
 
     proof unknown_stays_unknown(document, first, reference.inner, at + 1)
     outer = inner.last() else first
-    inner.push(look_up_inside(document, outer, inner_name))
+    inner.push(look_up_inside(document, outer, inner_name, edit budget))
   }
 
   :definition(first, inner, is_shared)
@@ -60,6 +69,11 @@ proof fn unknown_stays_unknown(document: Document, first: DefinitionId, names: [
   if count < names.size {
     unknown_stays_unknown(document, first, names[..names.size - 1], count)
   }
+}
+
+fn find_parameter(part: Part, name: Name, edit budget: Budget) -> Size? {
+  budget.spend_on_text(part.parameters.sum(parameter => parameter.text.size))
+  part.parameters.find_where(parameter => parameter.text == name.text)
 }
 
 // Also returns whether the definition is outside any part.
@@ -79,10 +93,16 @@ fn look_up_definition(document: Document, within: PartId?, name: Name) -> (Defin
   fail Mistake { at: name.at, message }
 }
 
-fn look_up_inside(document: Document, outer: DefinitionId, name: Name) -> DefinitionId {
+fn look_up_inside(
+  document: Document,
+  outer: DefinitionId,
+  name: Name,
+  edit budget: Budget,
+) -> DefinitionId {
   :instance(part, _) = document.definitions[outer].form
     else fail Mistake { at: name.at, message: "a dot can only follow an instance's name" }
 
+  budget.spend_on_text(part.text.size + name.text.size)
   document.parts[look_up_part(document, part)].names.get(name.text) else fail Mistake {
     at: name.at,
     message: "the part `{part.text}` doesn't define `{name.text}`",
@@ -95,10 +115,10 @@ pub fn look_up_part(document: Document, name: Name) -> PartId {
 }
 
 // Checks every name, even in definitions that the outcome doesn't use.
-pub fn check(document: Document) {
+pub fn check(document: Document, edit budget: Budget) {
   claim if succeeds { has_clear_names(document) }
 
-  for part in document.parts { check_part(document, part) }
+  for part in document.parts { check_part(document, part, edit budget) }
 
   var used_parameters = Set<(PartId?, Size)>()
   for at, definition in document.definitions {
@@ -112,7 +132,7 @@ pub fn check(document: Document) {
     for count, reference in references {
       invariant every done in references[..count] { is_known(document, definition.part, done) }
 
-      if look_up(document, definition.part, reference) is :parameter(index) {
+      if look_up(document, definition.part, reference, edit budget) is :parameter(index) {
         _ = used_parameters.add((definition.part, index))
       }
     }
@@ -156,7 +176,7 @@ fn check_instance(document: Document, part: Name, argument_count: Size) {
   }
 }
 
-fn check_part(document: Document, part: Part) {
+fn check_part(document: Document, part: Part, edit budget: Budget) {
   claim if succeeds { is_unambiguous(document, part) }
 
   for name, id in part.names {
@@ -165,7 +185,7 @@ fn check_part(document: Document, part: Part) {
 
   for index, parameter in part.parameters {
     check_unambiguous(document, part, parameter.text, parameter.at)
-    if part.names.has(parameter.text) or part.find_parameter(parameter.text) != index {
+    if part.names.has(parameter.text) or find_parameter(part, parameter, edit budget) != index {
       fail Mistake {
         at: parameter.at,
         message: "`{parameter.text}` is defined twice in the part `{part.name.text}`",

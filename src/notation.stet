@@ -46,7 +46,3 @@ pub fn Rule.needed(self, input_count: Size) -> Size {
     :at_least(count) => count
   }
 }
-
-pub fn Part.find_parameter(self, name: Str) -> Size? {
-  @parameters.find_where(parameter => parameter.text == name)
-}
