@@ -92,7 +92,8 @@ These are **proved**, for every document and any limits. They're about runs that
 **Names** (src/parser.stet and src/names.stet). src/meaning.stet says what the notation means.
 
 - In a file that's accepted, no name is defined twice in one part, or twice outside any. Each
-  definition is found by its own name, and a name finds nothing else.
+  definition is found by its own name, and a name finds nothing else. The same goes for parts, so
+  `new` copies the one part that has that name.
 - A document is only expanded if every name that it uses is defined, each dot follows an instance
   whose part defines the next name, and each instance has as many arguments as its part has
   parameters. No name in a part is also a name outside it, or also one of its parameters.

@@ -68,6 +68,13 @@ pub spec fn are_names_in(
   }
 }
 
+// Whether each part is found by its own name, and a name finds no other. Then no two parts have the
+// same name, and `new` copies the part that it names.
+pub spec fn finds_each_part(parts: [Part], part_names: Map<Text, PartId>) -> Bool {
+  (every id, part in parts { part_names.get(part.name.text) == id })
+    and every name, id in part_names { id < parts.size and parts[id].name.text == name }
+}
+
 // Whether each name in a definition stands for something, and an instance has the right arguments.
 pub spec fn uses_known_names(document: Document, definition: Definition) -> Bool {
   match definition.form {

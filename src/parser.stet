@@ -2,7 +2,7 @@
 part parser_proof
 
 import scan
-import ./meaning { are_names_in, finds_each_definition, finds_nothing_else }
+import ./meaning { are_names_in, finds_each_definition, finds_each_part, finds_nothing_else }
 import ./notation {
   Definition, DefinitionId, Document, Form, Input, Mistake, Name, Part, PartId, Reference, Rule,
   max_levels,
@@ -24,6 +24,7 @@ type Parser {
 
 pub fn parse(text: Str) -> Document {
   claim if succeeds { finds_each_definition(result) and finds_nothing_else(result) }
+  claim if succeeds { finds_each_part(result.parts, result.part_names) }
 
   check_comment_ends(text)
   var parser = Parser { input: scan.new(text, scan.Comments { line: "#" }) }

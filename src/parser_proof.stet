@@ -5,6 +5,7 @@ part of parser
 spec fn Parser.continues(self, earlier: Parser) -> Bool {
   earlier.definitions.is_prefix_of(@definitions)
     and identical(@parts, earlier.parts)
+    and identical(@part_names, earlier.part_names)
     and @part == earlier.part
     and (every name, id in earlier.names { @names.get(name) == id })
     and are_names_in(@definitions, @part, @names)
@@ -20,6 +21,7 @@ spec fn Parser.has_own_names(self) -> Bool { are_names_in(@definitions, @part, @
 spec fn Parser.is_settled(self) -> Bool {
   @part is none
     and @has_own_names()
+    and finds_each_part(@parts, @part_names)
     and (every id, part in @parts { are_names_in(@definitions, id, part.names) })
     and every id, definition in @definitions {
       if definition.name is some(name) {
