@@ -122,8 +122,10 @@ accepted.
 
 Unless the search is complete or says that the work ran out, it covered the size that you chose.
 
-**The report** (src/report.stet) goes through the combinations once each, in that order, and gives
-each heading all those of its size and no others. The proof stops before the words that it prints.
+**The report** (src/report.stet) is about the document's own tree and the size limit that it was
+given. Unless the tree is too large to expand, it goes through the combinations once each, in that
+order, and gives each heading all those of its size and no others. If the search ran out of work,
+it tells the command so. The proof stops before the words that it prints, and before the exit code.
 
 That each gate comes after its inputs, and needs one to all of them, is **checked at run time**.
 

@@ -3,6 +3,7 @@ import ./budget { Budget, OutOfWork }
 import ./common_causes { CommonCause }
 import ./expansion { Expansion, Label }
 import ./families { Scenario, any_scenario }
+import ./meaning { is_tree_of }
 import ./notation { Document }
 import ./outline { Entry, Outline }
 import ./search {
@@ -36,6 +37,25 @@ pub fn write<E>(
   print: fn(Str) fails E,
   scenario: Scenario = any_scenario(),
 ) -> Work {
+  // Unless the tree was too large, the combinations are written.
+  claim if succeeds {
+    Report.write_combinations returned _ or (lay_out failed OutOfWork(_) and result is :ran_out)
+  }
+
+  // They're from this document's tree, and a size limit that stopped them is the one chosen.
+  claim before Report.write_combinations(report, _) {
+    is_tree_of(document, report.expansion.tree.events, report.expansion.places)
+      and report.findings.covered_size <= limits.max_size
+      and if report.findings.ending is :size_limit {
+        report.findings.covered_size == limits.max_size
+      }
+  }
+
+  // The caller is told whenever the search ran out of work.
+  claim if succeeds and result is :enough {
+    every search.search returned findings { findings.ending is not :work_limit }
+  }
+
   var budget = Budget { steps: limits.max_work }
   (expanded, outline, widths) = lay_out(document, edit budget) catch OutOfWork(_) {
     print(work_limit_line(limits))
@@ -68,6 +88,8 @@ pub fn write<E>(
 // Also returns each event's width: the bytes of its title and its number, which are printed
 // wherever it's mentioned. Expanding pays for the first mention, and this for the outline's others.
 fn lay_out(document: Document, edit budget: Budget) -> (Expansion, Outline, List<Size>) {
+  claim if succeeds { is_tree_of(document, result.0.tree.events, result.0.places) }
+
   expanded = expansion.expand(document, edit budget)
   outline = Outline(expanded.tree)
   widths: List<Size> = List.filled_by(expanded.labels.size, event => {
