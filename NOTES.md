@@ -4,7 +4,17 @@
 - **Does a cause that's listed twice in one gate count as two of its inputs?** SPEC.md says that a
   shared cause is one fault. Here it's one fault that fails both inputs, so `a` alone sets off
   `at least 2 { a, a, b }`. That's what happens to two voters on one supply, and it's the reading
-  that can't hide a single fault.
+  that can't hide a single fault. The report marks it as a common cause. It could be refused
+  instead, as a likely slip of the pen.
+- **Should a circle be refused where the outcome doesn't use it?** `a = any { a }`, or a part that
+  contains itself, is accepted until the tree reaches it. It can't change a combination. Refusing it
+  would catch the mistake sooner, but a draft would then hold up the report.
+- **What should be said of an instance that's only reached by a dot?** If the tree has `a.cpu` but
+  not `a`, the report says "Defined, but not in the tree: a". It could name the faults of `a` that
+  are left out instead.
+- **Should the size limit be reported when it may have hidden nothing?** With `-s 1`,
+  `all { any { s, a }, any { s, b }, s }` says CUT SHORT, though `s` is its only combination. Being
+  sure would take a search of larger sizes.
 
 ## Rules that must always hold
 1. **No combination is missed.** If some faults cause the outcome, and there are no more of them than
@@ -40,5 +50,6 @@
 - An instance has its part's description, unless it's given its own.
 - A description is one line with no tabs or control characters. `\"` and `\\` are its only escapes.
 - A tree that's more than 1,000 levels deep may be refused, since it could overflow the stack.
+  Levels are counted as in the outline, where a shared subtree is only written out the first time.
 - Input is UTF-8, and may have a byte-order mark and CR LF line ends. After a `#`, any other
   line break, such as a lone CR, is refused if more text follows it before the next LF.

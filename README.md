@@ -57,7 +57,7 @@ it prints:
 
 A `"description"` may follow `fault`, a gate's rule or `new PART`. Commas are optional, and `#`
 begins a comment. A name has ASCII letters, digits, `_` and `-`, and its case matters. Names that
-are unknown, defined twice or among their own causes are refused.
+are unknown or defined twice are refused, and so is anything in the tree that causes itself.
 
     file       = { "outcome" definition | definition | part }
     definition = NAME "=" ( body | "new" PART [ "(" { reference } ")" ] [ TEXT ] )
@@ -84,6 +84,7 @@ list is whole.
 | 2 | An option is wrong, or the input can't be read. |
 | 3 | The work limit cut the report short. |
 | 4 | The report couldn't be written. |
+| 141 | The report's reader went away, as after `\| head`. |
 
 ## What's proved, and what's tested
 
@@ -132,11 +133,13 @@ That each gate comes after its inputs, and needs one to all of them, is **checke
 These are only **tested**:
 
 - Reading the text. Random documents that use the whole notation are compared with plain
-  substitution, each of their names is mistyped in turn, and each refusal has an example.
+  substitution, each of their names is mistyped in turn, each of their lines is ended with every
+  kind of line break, and each refusal has an example.
 - The report's words: the order of combinations within one size, the outline's numbers, notes and
   descriptions, the common causes and the unused names. For random documents and trees, these are
   compared with substitution and with trying every set of faults.
 - That a report says `CUT SHORT`, and the exit code agrees. At limits from no work up to enough, a
   report has to have all that it says it has.
+- That the work limit bounds a report's length, and counts the looking up of long names.
 - That the program ends, doesn't crash and gets far within its work limit. test/large.sh tries
   200,000 faults, 1,000 levels and trees that are too large to list or expand.
