@@ -1,20 +1,7 @@
 # Notes
 
 ## Open questions
-- **Does a cause that's listed twice in one gate count as two of its inputs?** SPEC.md says that a
-  shared cause is one fault. Here it's one fault that fails both inputs, so `a` alone sets off
-  `at least 2 { a, a, b }`. That's what happens to two voters on one supply, and it's the reading
-  that can't hide a single fault. The report marks it as a common cause. It could be refused
-  instead, as a likely slip of the pen.
-- **Should a circle be refused where the outcome doesn't use it?** `a = any { a }`, or a part that
-  contains itself, is accepted until the tree reaches it. It can't change a combination. Refusing it
-  would catch the mistake sooner, but a draft would then hold up the report.
-- **What should be said of an instance that's only reached by a dot?** If the tree has `a.cpu` but
-  not `a`, the report says "Defined, but not in the tree: a". It could name the faults of `a` that
-  are left out instead.
-- **Should the size limit be reported when it may have hidden nothing?** With `-s 1`,
-  `all { any { s, a }, any { s, b }, s }` says CUT SHORT, though `s` is its only combination. Being
-  sure would take a search of larger sizes.
+None.
 
 ## Rules that must always hold
 1. **No combination is missed.** If some faults cause the outcome, and there are no more of them than
@@ -25,10 +12,18 @@
    limit that stopped it.
 5. **A shared cause is one fault wherever it appears, and separate instances stay separate.**
 6. **A mistyped or ambiguous name is refused.** It never becomes a new, independent fault.
+7. **The outcome's probability, whenever it's printed, is right to its last digit,** whatever the
+   size and work limits. A shared cause counts once in it, and separate instances count separately.
+8. **A missing probability is never guessed, or taken as zero.**
+9. **Ranking changes neither the combinations that are listed nor what's said of how whole that
+   list is.**
 
 ## Other rules
+- A cause that's listed twice in a gate fails both inputs, so `a` alone sets off
+  `at least 2 { a, a, b }`. The report marks it as a common cause.
 - "Larger combinations may exist" is cautious. The search left out something larger on its way, which
   may turn out to contain a listed combination. Only "complete" is a promise that there are none.
+  So the size limit may say CUT SHORT when it hid nothing.
 - A size that the work limit interrupts isn't listed at all, so every heading's count is exact.
   Expanding the notation and listing the combinations count as work too, and so does printing: a
   step for each full 100 bytes of a name, description and outline number, each time it's mentioned.
@@ -53,3 +48,12 @@
   Levels are counted as in the outline, where a shared subtree is only written out the first time.
 - Input is UTF-8, and may have a byte-order mark and CR LF line ends. After a `#`, any other
   line break, such as a lone CR, is refused if more text follows it before the next LF.
+- A probability may have any number of digits, and its exponent may have a `+`. Its range is checked
+  exactly, so a value that's over 1 by any amount is refused.
+- With `--rank`, a missing probability is reported where its fault is defined, or at the instance if
+  the part is just a fault. It's looked for last, so a tree that has another mistake, or is too
+  large to expand, is reported as that.
+- A value that's less than one part in ten billion below half-way is rounded up. A probability of
+  0.9995 or more prints as `1.00e0`, like certainty.
+- The likeliest combinations are listed whatever work is left, and printing the ranking isn't
+  counted as work. It mentions each listed combination and each fault at most once more.
