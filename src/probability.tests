@@ -1,0 +1,40 @@
+fn written(text: Str) -> Probability { parse(text) else panic("{text} is a probability") }
+
+fn printed(text: Str) -> Text { "{written(text).figure()}" }
+
+test "a probability can be spelled in many ways" {
+  zeros = "0".repeat(400)
+  text = each("0.002", "2e-3", "2.0E-03", "00.0020", "0.0002e+1", "0.0002e1", "2000e-6", "0.002e-0")
+  expect printed(text) == "2.00e-3"
+  for long in ["2e-{zeros}3", "2{zeros}e-403", "0.{zeros}2e398", "0.002{zeros}"] {
+    expect written(long) == written(text)
+  }
+}
+
+test "anything but digits, a fraction and an exponent is refused" {
+  expect parse(each("", ".5", "1.", "1.e-3", "0.1.2", "-0.5", "+0.5", "0_1", "0x1", "nan")) is none
+  expect parse(each("e-3", "1e", "1e-", "1e--3", "1e+-3", "1e-3.0", "1e-1e-1", "1e-1_0")) is none
+}
+
+test "the range is from 1e-30 to 1, exactly" {
+  (zeros, nines) = ("0".repeat(60), "9".repeat(60))
+  expect printed(each("1", "1.000", "10e-1", "0.1e1")) == "1.00e0"
+  expect printed("0.{nines}") == "1.00e0"
+  expect printed("1e-30") == "1.00e-30"
+  for text in ["1.{zeros}1", "0.{nines}e-30", "1e{nines}", "1e-{nines}"] {
+    expect parse(text) is none
+  }
+
+  for text in [
+    "0", "0.0e-3", "2", "10", "1e1", "10e9223372036854775807", "0.01e-9223372036854775807",
+  ] {
+    expect parse(text) is none
+  }
+}
+
+test "a figure is the nearest, with halves up" {
+  expect printed("1.125e-4") == "1.13e-4" and printed("0.1005") == "1.01e-1"
+  expect printed("1.124999998e-4") == "1.12e-4"
+  expect printed("9.995e-7") == "1.00e-6" and printed("9.99499998e-7") == "9.99e-7"
+  expect printed("0.9995") == "1.00e0"
+}
