@@ -48,6 +48,7 @@ it prints:
 |-|-|
 | `outcome NAME = …` | The unwanted outcome. A file has exactly one. |
 | `NAME = fault` | A basic fault. |
+| `NAME = fault @ 2e-3` | A fault and its probability, from 1e-30 to 1. |
 | `all { … }`, `any { … }`, `at least 2 { … }` | A gate and its inputs. Inside another gate, `NAME =` is optional. |
 | `NAME` | The very same fault or subtree again, wherever it's defined. This is how to **share** a cause. |
 | `part PART = …` | A fault or a gate to make copies of. |
@@ -59,13 +60,17 @@ A `"description"` may follow `fault`, a gate's rule or `new PART`. Commas are op
 begins a comment. A name has ASCII letters, digits, `_` and `-`, and its case matters. Names that
 are unknown or defined twice are refused, and so is anything in the tree that causes itself.
 
+Instances have their part's probabilities. If the part is just a fault, an instance may give its own
+instead, as in `left = new sensor "Left" @ 0.01`.
+
     file       = { "outcome" definition | definition | part }
-    definition = NAME "=" ( body | "new" PART [ "(" { reference } ")" ] [ TEXT ] )
+    definition = NAME "=" ( body | "new" PART [ "(" { reference } ")" ] [ TEXT ] [ chance ] )
     part       = "part" PART [ "(" { NAME } ")" ] "=" body
-    body       = "fault" [ TEXT ] | gate
+    body       = "fault" [ TEXT ] [ chance ] | gate
     gate       = ( "all" | "any" | "at" "least" NUMBER ) [ TEXT ] "{" { input } "}"
     input      = definition | gate | reference
     reference  = NAME { "." NAME }
+    chance     = "@" DIGITS [ "." DIGITS ] [ ( "e" | "E" ) [ "+" | "-" ] DIGITS ]
 
 ## Limits and exit codes
 

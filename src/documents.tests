@@ -1,8 +1,9 @@
 // Random documents that use the whole notation, and what they mean by plain substitution. This
-// uses the program's types, but none of its code.
+// uses the program's types, but none of its code, except to make a probability from its digits.
 import random
 import ./expansion { Label }
 import ./notation { Rule }
+import ./probability as probabilities
 
 // A tree in which a shared cause is written out each time. A fault has no inputs. In a part's
 // tree, `@` in a name stands for the instance's name and a dot, and `$1` for parameter 1.
@@ -25,6 +26,7 @@ data ModelPart { name: Text, parameter_count: Size, body: Cause, insides: List<W
 // afterward puts names before their definitions.
 type Author {
   rng: random.Rng,
+  rated_share: F64,
   parts: List<ModelPart> = [],
   shared: List<Written> = [],
 
@@ -35,8 +37,9 @@ type Author {
   unused_parameters: List<Written> = [],
 }
 
-pub fn random_document(seed: u32) -> Sample {
-  var author = Author { rng: random.new(seed) }
+// About `rated_share` of the faults that it defines have a probability.
+pub fn random_document(seed: u32, rated_share: F64 = 0.5) -> Sample {
+  var author = Author { rng: random.new(seed), rated_share }
   var statements: List<Text> = [author.definition(0).text]
   for _ in 0..2 + author.rng.below(6) {
     statements.push(if author.rng.chance(0.6) { author.part() } else { author.definition(1).text })
@@ -102,7 +105,19 @@ fn Author.definition(edit self, levels: Int) -> Written {
 
 fn Author.fault(edit self) -> Written {
   description = @description()
-  Written { text: "fault{quoted(description)}", cause: Cause { label: label(description) } }
+  var fault = Written {
+    text: "fault{quoted(description)}",
+    cause: Cause { label: label(description) },
+  }
+
+  if @rng.chance(@rated_share) { @add_probability(edit fault) }
+  fault
+}
+
+fn Author.add_probability(edit self, edit fault: Written) {
+  number = "{1 + @rng.below(100)}e-{2 + @rng.below(3)}"
+  fault.text.add(" @ {number}")
+  fault.cause.label.probability = probabilities.parse(number)
 }
 
 fn Author.named_gate(edit self, levels: Int) -> Written {
@@ -164,7 +179,9 @@ fn Author.instance(edit self) -> Written {
   cause.label.part = part.name
   if description is not none { cause.label.description = description }
   text = "new ~{part.name}{@parenthesized(arguments)}{quoted(description)}"
-  @define(name, Written { text, cause })
+  var instance = Written { text, cause }
+  if part.body.inputs.is_empty() and @rng.chance(0.4) { @add_probability(edit instance) }
+  @define(name, instance)
 }
 
 fn substitute(cause: Cause, instance: Str, arguments: [Written]) -> Cause {

@@ -9,14 +9,21 @@ import ./meaning {
 }
 import ./names
 import ./notation { DefinitionId, Document, Mistake, PartId, Reference, Rule, max_levels }
+import ./probability { Probability }
 import ./tree { Event, EventId, Gate, Tree }
 
 // An event or an instance takes about as much time and memory as this many steps of the search.
 const steps_per_event = 10
 
 // What a report says about an event. Its name says which instance it's in, as `primary.cpu` does.
-// A fault has no rule, and only an instance has a part.
-pub data Label { name: Text?, description: Text?, rule: Rule?, part: Text? }
+// Only a gate has a rule, only an instance has a part, and only a fault may have a probability.
+pub data Label {
+  name: Text?,
+  description: Text?,
+  rule: Rule?,
+  part: Text?,
+  probability: Probability? = none,
+}
 
 // `labels` and `places` have one for each of the tree's events. `unused` names the definitions and
 // parts that the outcome doesn't depend on.
@@ -137,7 +144,9 @@ fn Expander.event_at(edit self, site: Site, level: Size, edit budget: Budget) ->
 
   (event, rule) = @expand_body(body, level, edit budget)
   description = definition.description else document.definitions[body.definition].description
-  label = Label { name: @name_of(site), description, rule, part: part_name }
+  probability =
+    (definition.probability else document.definitions[body.definition].probability)?.value
+  label = Label { name: @name_of(site), description, rule, part: part_name, probability }
   budget.spend(
     steps_for([label.name, label.description, label.part].sum(text => text?.size else 0))
   )

@@ -119,6 +119,29 @@ test "an instance has its part's description, unless it has its own" {
   ]
 }
 
+test "an instance has its part's probability, unless it has its own" {
+  text = `
+    outcome top = all { a = new p, b = new p @ 0.2, c = new q, d = new q "Worn" @ 0.3, e = new r }
+    part p = fault @ 0.1
+    part q = fault
+    part r = any { f = new p @ 0.4, g = fault @ 0.5 }
+    `
+
+  expect expand_text(text).labels[..6].map(label => label.probability?.figure().hundredths)
+    == [100, 200, none, 300, 400, 500]
+}
+
+test "a probability on a gate's instance is refused, whether or not the outcome uses it" {
+  text = each(
+    "outcome\na = new p @ 0.5",
+    "outcome top = fault\na = new p @ 0.5",
+    "outcome top = fault part q = any \{\na = new p @ 0.5 }",
+  )
+
+  expect refusal("{text} part p = any \{ f = fault }")
+    == "2:13: the part `p` is a gate, so its instance can't have a probability"
+}
+
 expect expand_text(`outcome top = fault part p = any { a = fault } x = new p`).unused
   == ["x", "part p"]
 

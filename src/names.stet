@@ -126,6 +126,7 @@ pub fn check(document: Document, edit budget: Budget) {
 
     if definition.form is :instance(part, arguments) {
       check_instance(document, part, arguments.size)
+      if definition.probability is some(written) { check_is_fault(document, part, written.at) }
     }
 
     references = references_in(definition.form)
@@ -172,6 +173,17 @@ fn check_instance(document: Document, part: Name, argument_count: Size) {
     fail Mistake {
       at: part.at,
       message: "the part `{part.text}` takes {wanted.with_noun("cause")}, but is given {argument_count}",
+    }
+  }
+}
+
+// `at` is where an instance of the part gives a probability.
+fn check_is_fault(document: Document, part: Name, at: Size) {
+  body = document.parts[look_up_part(document, part)].body
+  if document.definitions[body].form is not :fault {
+    fail Mistake {
+      at,
+      message: "the part `{part.text}` is a gate, so its instance can't have a probability",
     }
   }
 }

@@ -1,4 +1,5 @@
 // A fault tree as it's written, before its names are looked up. Each `at` is an offset in the text.
+import ./probability { Probability }
 
 // Something that's wrong in the text, in words for its author.
 pub data Mistake { at: Size, message: Text }
@@ -29,12 +30,20 @@ pub data Part {
 }
 
 // A part's body has no name, and a gate inside another gate needn't. `part` is the one it's in.
-pub data Definition { at: Size, name: Text?, description: Text?, form: Form, part: PartId? = none }
+pub data Definition {
+  at: Size,
+  name: Text?,
+  description: Text?,
+  form: Form,
+  probability: WrittenProbability? = none,
+  part: PartId? = none,
+}
 
 pub type Form = fault | gate(Rule, List<Input>) | instance(part: Name, arguments: List<Reference>)
 pub type Rule = all_of | any_of | at_least(Size)
 pub type Input = defined(DefinitionId) | named(Reference)
 pub data Name { at: Size, text: Text }
+pub data WrittenProbability { at: Size, value: Probability }
 
 // In `primary.board.cpu`, `inner` has the last two names. Each is inside the instance before it.
 pub data Reference { first: Name, inner: List<Name> = [] }

@@ -5,10 +5,15 @@ import scan
 import ./meaning { are_names_in, finds_each_definition, finds_each_part, finds_nothing_else }
 import ./notation {
   Definition, DefinitionId, Document, Form, Input, Mistake, Name, Part, PartId, Reference, Rule,
-  max_levels,
+  WrittenProbability, max_levels,
 }
+import ./probability as probabilities
 
 const name_bytes = ascii_set_where(c => c is 'a'..='z' | 'A'..='Z' | '0'..='9' | '_' | '-')
+
+// This takes in a name's bytes too, so that `0.5x` isn't read as a probability and then a name.
+const number_bytes = ascii_set_where(c => name_bytes.has(c) or c is '.' | '+')
+
 const keywords: List<Text> = ["all", "any", "at", "fault", "new", "outcome", "part"]
 
 type Parser {
@@ -117,7 +122,7 @@ fn Parser.read_part(edit self) {
   @part_names[name.text] = @parts.size
 
   (description, form) = @read_form("`fault`, `all`, `any` or `at least`")
-  body = @add(name.at, none, description, form)
+  body = @add(name.at, none, description, form, @read_probability(form))
   @parts.push(Part { name, parameters, names: replace(edit @names, file_names), body })
   @part = none
 }
@@ -146,7 +151,7 @@ fn Parser.read_named(edit self, name: Name) -> DefinitionId {
     @read_form("`fault`, `all`, `any`, `at least` or `new`")
   }
 
-  id = @add(name.at, name.text, description, form)
+  id = @add(name.at, name.text, description, form, @read_probability(form))
   if @names.get(name.text) is some(other) {
     other_at = @definitions[other].at
     fail Mistake {
@@ -251,7 +256,7 @@ fn Parser.read_input(edit self) -> Input {
   at = @next_offset()
   if @read_rule() is some(rule) {
     (description, form) = @read_gate(at, rule)
-    return :defined(@add(at, none, description, form))
+    return :defined(@add(at, none, description, form, none))
   }
 
   if @eat_keyword("fault") {
@@ -308,14 +313,28 @@ fn Parser.read_description(edit self) -> Text? {
   }
 }
 
+// Returns none if no probability ends this definition. A gate can't have one.
+fn Parser.read_probability(edit self, form: Form) -> WrittenProbability? {
+  if form is :gate(_, _) or not @input.eat_token("@") { return none }
+
+  at = @next_offset()
+  value = probabilities.parse(@input.eat_word(number_bytes)) else fail Mistake {
+    at,
+    message: "expected a probability from 1e-30 to 1, such as `0.002` or `2e-3`",
+  }
+
+  WrittenProbability { at, value }
+}
+
 fn Parser.add(
   edit self,
   at: Size,
   take name: Text?,
   take description: Text?,
   take form: Form,
+  probability: WrittenProbability?,
 ) -> DefinitionId {
-  @definitions.push(Definition { at, name, description, form, part: @part })
+  @definitions.push(Definition { at, name, description, form, probability, part: @part })
   @definitions.size - 1
 }
 
@@ -326,6 +345,10 @@ fn Parser.next_offset(edit self) -> Size {
   @input.offset()
 }
 
-fn Parser.mistake(edit self, message: Str) -> Mistake { Mistake { at: @next_offset(), message } }
+fn Parser.mistake(edit self, message: Str) -> Mistake {
+  at = @next_offset()
+  hint = if @input.peek() == '@' { ". A probability can only end a fault's definition" } else { "" }
+  Mistake { at, message: "{message}{hint}" }
+}
 
 fn Parser.line_of(self, at: Size) -> Int { scan.position(@input.text, at).line }

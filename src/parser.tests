@@ -115,3 +115,34 @@ test "nesting is accepted up to its limit, and refused past it" {
   expect refusal("outcome a = " + "any\{".repeat(1_001))
     == "1:4016: gates are nested more than 1,000 deep"
 }
+
+test "a probability ends a fault, after any description" {
+  ending = each("@2e-3", "@ 0.002 # Measured", `"Open coil" @ 2.0E-03`)
+  expect parse("outcome coil = fault {ending}").definitions[0].probability is some(written)
+    and "{written.value.figure()}" == "2.00e-3"
+}
+
+test "a value that isn't a probability is refused, even where it's unused" {
+  value = each("", "0", "1.5", "1e-31", "-0.5", ".5", "1.", "1e", "0.5x", "0.5.5", "0,5", "low")
+  definition = each("spare1 = fault", "part q = fault", "spare1 = new p")
+  expect refusal("outcome a = fault part p = fault\n{definition} @ {value}")
+    == "2:18: expected a probability from 1e-30 to 1, such as `0.002` or `2e-3`"
+}
+
+test "a probability anywhere else is refused there" {
+  text = each(
+    `outcome a = any { b } @ 0.5`,
+    `outcome a = any "Gate" @ 0.5 { b }`,
+    `outcome a = any { all { b } @ 0.5 }`,
+    `outcome a = any { c = all { b } @ 0.5 }`,
+    `part p = any { b } @ 0.5`,
+    `outcome a = any { b @ 0.5 }`,
+    `outcome a = any { b.c @ 0.5 }`,
+    `outcome a = new p(b @ 0.5)`,
+    `outcome a = fault @ 0.5 @ 0.5`,
+  )
+
+  column = text.cut_last('@').0.size + 1
+  expect refusal(text).starts_with("1:{column}: expected ")
+  expect refusal(text).ends_with(". A probability can only end a fault's definition")
+}
