@@ -25,13 +25,19 @@ pub data Label {
   probability: Probability? = none,
 }
 
-// `labels` and `places` have one for each of the tree's events. `unused` names the definitions and
-// parts that the outcome doesn't depend on.
+// `labels`, `offsets` and `places` have one for each of the tree's events. An offset is where the
+// event is defined in the text. `unused` names the definitions and parts that the outcome doesn't
+// depend on.
 pub type Expansion {
   pub readonly tree: Tree,
   pub readonly labels: List<Label>,
+  pub readonly offsets: List<Size>,
   pub readonly unused: List<Text>,
   pub readonly places: ProofOnly<List<Place>>,
+}
+
+pub fn Expansion.fault_name(self, fault: EventId) -> Str {
+  @labels[fault].name else panic("a fault has a name")
 }
 
 type InstanceId = Size
@@ -49,6 +55,7 @@ type Expander {
   document: read Document,
   events: List<Event> = [],
   labels: List<Label> = [],
+  offsets: List<Size> = [],
   progress: Map<Site, Progress> = Map(),
   instances: List<Instance> = [],
   instance_ids: Map<Site, InstanceId> = Map(),
@@ -101,6 +108,7 @@ pub fn expand(document: Document, edit budget: Budget) -> Expansion {
   Expansion {
     tree: Tree { events: take expander.events },
     labels: take expander.labels,
+    offsets: take expander.offsets,
     unused,
     places: expander.places,
   }
@@ -162,6 +170,7 @@ fn Expander.event_at(edit self, site: Site, level: Size, edit budget: Budget) ->
   @places = proof_only(@places + [place_of(@paths, site)])
   @events.push(event)
   @labels.push(label)
+  @offsets.push(definition.at)
   @progress[site] = :expanded(added)
   added
 }

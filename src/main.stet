@@ -1,10 +1,11 @@
-// faulttree [FILE] [--max-size N] [--max-work STEPS]
+// faulttree [FILE] [--max-size N] [--max-work STEPS] [--rank N]
 import cli
 import io
 import scan
 import system
 import ./notation { Mistake }
 import ./parser
+import ./ranking
 import ./report
 import ./search { MaxSize }
 
@@ -14,10 +15,14 @@ data Options {
   file: cli.File?,
   max_size: MaxSize = 3,        // the most faults in a combination
   max_work: Size = 10_000_000,  // how many steps of work to allow
+  rank: ranking.Count?,         // show probabilities, and the top N combinations and faults
 }
 
 Options is cli.Cli {
-  file as "FILE", max_size as "-s --max-size N", max_work as "-w --max-work STEPS"
+  file as "FILE",
+  max_size as "-s --max-size N",
+  max_work as "-w --max-work STEPS",
+  rank as "-r --rank N"
 }
 
 // A size limit is the user's own choice of question, so reaching it isn't a failure.
@@ -33,7 +38,12 @@ const byte_order_mark = "\u{feff}"
 
 fn analyze(text: Str, options: Options) -> Exit {
   document = parser.parse(text)
-  limits = report.Limits { max_size: options.max_size, max_work: options.max_work }
+  limits = report.Limits {
+    max_size: options.max_size,
+    max_work: options.max_work,
+    rank: options.rank,
+  }
+
   var exit = Exit.done
   io.with_stdout(add => {
     work = report.write(document, limits, line => add("{line}\n"))

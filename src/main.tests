@@ -151,7 +151,9 @@ test "unreadable input and bad options exit with 2" with scenarios {
     expect run_command("latin.ft")
       == CommandResult { exit_code: 2, stderr: "faulttree: latin.ft: the text isn't UTF-8\n" }
 
-    for options in ["--max-size 0", "--max-size two", "--max-work -1"] {
+    for options in [
+      "--max-size 0", "--max-size two", "--max-work -1", "--rank 0", "-r all", "--rank",
+    ] {
       result = run_command("alarm.ft {options}")
       expect result.exit_code == 2 and result.stdout.is_empty()
     }
@@ -186,6 +188,41 @@ test "damaged input gives a report or a mistake, and never a crash or a hang" (
     var lines = 0
     _ = report.write(parser.parse(text), limits, _ => lines += 1) catch Mistake(mistake) {
       expect lines == 0 and mistake.at <= text.size
+    }
+  })
+}
+
+// `coil` ends the definition of each sounder's coil, and `spare` that of the second sounder.
+fn sounders(coil: Str = "@ 0.01", spare: Str = "") -> Text {
+  """
+    outcome silent = all "No alarm sounds" \{
+      main = new sounder "The main alarm is silent"
+      spare = new sounder "The spare alarm is silent" {spare}
+    }
+
+    part sounder = any \{ coil = fault "Open coil" {coil}, supply }
+    supply = fault "The 5 V rail fails" @ 1e-6
+    """
+}
+
+test "without --rank, probabilities are checked, but aren't needed or shown" with scenarios {
+  with_tool(() => {
+    plain = run_command("", input: sounders(coil: "").replace("@ 1e-6", ""))
+    expect plain.exit_code == 0 and run_command("", input: sounders(coil: "")) == plain
+    expect run_command("", input: sounders(spare: "@ 0.02")) == CommandResult {
+      exit_code: 1,
+      stderr: "faulttree: standard input:3:53: the part `sounder` is a gate, "
+        + "so its instance can't have a probability\n",
+    }
+  })
+}
+
+test "with --rank, a fault with no probability is a mistake" with scenarios {
+  with_tool(() => {
+    expect run_command("--rank 5", input: sounders(coil: "")) == CommandResult {
+      exit_code: 1,
+      stderr: "faulttree: standard input:6:22: `main.coil` has no probability, which --rank needs. "
+        + "Give it one, as in `@ 2e-3`\n",
     }
   })
 }

@@ -9,6 +9,7 @@ const powers_of_ten: List<i128> =
   List.filled_by(precision + 1, power => { i128(10.pow(power / 2)) * 10.pow(power - power / 2) })
 
 const unit = powers_of_ten[precision - 1]
+const root_of_unit = powers_of_ten[(precision - 1) / 2]
 const lowest_written_exponent = -30
 
 // This is `digits / unit * 10^exponent`.
@@ -44,6 +45,23 @@ pub fn parse(text: Str) -> Probability? {
 
 fn is_digits(text: Str) -> Bool {
   not text.is_empty() and text.bytes.all(byte => byte.is_digit())
+}
+
+pub fn Probability.times(self, other: Probability) -> Probability {
+  // The whole product wouldn't fit in an i128, so it's made in two halves.
+  high = @digits / root_of_unit
+  low = @digits - high * root_of_unit
+  product = (high * other.digits + low * other.digits / root_of_unit) / root_of_unit
+  normalized(product, @exponent + other.exponent)
+}
+
+// `digits` may have one digit too many.
+fn normalized(digits: i128, exponent: Int) -> Probability {
+  if digits >= 10 * unit {
+    return Probability { digits: digits / 10, exponent: exponent + 1 }
+  }
+
+  Probability { digits, exponent }
 }
 
 pub fn Probability.figure(self) -> Figure {

@@ -38,3 +38,16 @@ test "a figure is the nearest, with halves up" {
   expect printed("9.995e-7") == "1.00e-6" and printed("9.99499998e-7") == "9.99e-7"
   expect printed("0.9995") == "1.00e0"
 }
+
+test "a product keeps 25 digits" {
+  nines = written("0.{"9".repeat(25)}")
+  expect nines.times(nines) == written("0.{"9".repeat(24)}8")
+  expect nines.times(certain) == nines and certain.times(nines) == nines
+  expect written("0.015").times(written("0.0075")) == written("1.125e-4")
+}
+
+test "a product never becomes too small to print" {
+  var product = written("0.25")
+  for _ in 0..1_000 { product = product.times(written("1e-30")) }
+  expect "{product.figure()}" == "2.50e-30001"
+}

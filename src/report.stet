@@ -6,18 +6,21 @@ import ./families { Scenario, any_scenario }
 import ./meaning { is_tree_of }
 import ./notation { Document }
 import ./outline { Entry, Outline }
+import ./ranking { Ranking }
 import ./search {
   Findings, MaxSize, counts_each_fault_once, invents_nothing, is_in_order_of_size, misses_nothing,
   repeats_nothing,
 }
 
-pub data Limits { max_size: MaxSize, max_work: Size }
+// With no `rank`, the report says nothing about probabilities.
+pub data Limits { max_size: MaxSize, max_work: Size, rank: ranking.Count? = none }
 
 // `traced` has the common causes of each combination, or of the first ones if that work ran out.
 type Report {
   expansion: Expansion,
   findings: Findings,
   traced: List<List<CommonCause>>,
+  ranked: Ranking?,
   outline: Outline,
   scenario: Scenario,
 }
@@ -63,6 +66,7 @@ pub fn write<E>(
     return :ran_out
   }
 
+  if limits.rank is not none { ranking.check_probabilities(expanded) }
   findings = search.search(expanded.tree, widths, limits.max_size, edit budget, scenario)
 
   // Tracing has its own allowance, so that what a stopped search did find is still explained.
@@ -74,8 +78,10 @@ pub fn write<E>(
     edit budget,
   )
 
-  report = Report { expansion: expanded, findings, traced, outline, scenario }
+  ranked = limits.rank.map(count => ranking.rank(expanded, findings.combinations, count))
+  report = Report { expansion: expanded, findings, traced, ranked, outline, scenario }
   report.write_summary(limits, print)
+  report.write_ranking(print)
   report.write_combinations(print)
   report.write_outline(print)
   if report.findings.ending is :work_limit or not report.is_fully_traced() {
@@ -144,6 +150,20 @@ fn work_limit_line(limits: Limits) -> Text {
   "The search was CUT SHORT by the work limit of {limits.max_work.with_noun("step")}."
 }
 
+fn Report.write_ranking<E>(self, print: fn(Str) fails E) {
+  ranked = @ranked else return
+  print("")
+  print(list_heading("Likeliest listed combinations", ranked.likeliest.size))
+  for entry in ranked.likeliest {
+    names = @findings.combinations[entry.combination].map(fault => @expansion.fault_name(fault))
+    print("  C{entry.combination + 1} {entry.figure} {names.join(" + ")}")
+  }
+}
+
+fn list_heading(name: Str, length: Size) -> Text {
+  if length == 0 { "{name}: none" } else { "{name}:" }
+}
+
 // Every size that was covered gets a heading, since "none" is what a review hopes to record.
 fn Report.write_combinations<E>(self, print: fn(Str) fails E) {
   // Each combination of a size that was covered is written once, and in order.
@@ -197,7 +217,7 @@ fn Report.write_combination<E>(self, index: Size, print: fn(Str) fails E) {
 }
 
 fn common_cause_text(expanded: Expansion, outline: Outline, cause: CommonCause) -> Text {
-  fault = expanded.labels[cause.fault].name else panic("a fault has a name")
+  fault = expanded.fault_name(cause.fault)
   gate = outline.number(cause.gate)
   var inputs = cause.inputs.map(index => "{gate}.{index + 1}")
   last = inputs.pop() else panic("a common cause has several inputs")
@@ -225,6 +245,10 @@ fn Report.entry_text(self, entry: Entry) -> Text {
       some(:any_of) => "ANY of"
       some(:at_least(count)) => "AT LEAST {count} of"
     })
+
+    if @ranked is not none and label.probability is some(probability) {
+      notes.push("{probability.figure()}")
+    }
 
     if @outline.is_shared(entry.event) { notes.push("shared") }
   }

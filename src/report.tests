@@ -1,12 +1,14 @@
 import ./documents { Cause, random_document }
 import ./model
+import ./notation { Mistake }
 import ./parser
 import ./tree { Event, EventId, Tree }
 
-fn report_lines(text: Str, max_size: MaxSize) -> List<Text> {
+fn report_lines(text: Str, max_size: MaxSize, rank: ranking.Count? = none) -> List<Text> {
   var lines = List<Text>()
-  limits = Limits { max_size, max_work: 1_000_000 }
-  expect write(parser.parse(text), limits, line => lines.push(line)) == :enough
+  limits = Limits { max_size, max_work: 1_000_000, rank }
+  work = write(parser.parse(text), limits, line => lines.push(line))
+  expect work == :enough
   lines
 }
 
@@ -345,5 +347,45 @@ test "whatever is long and wherever it's repeated, a report has at most 120 byte
     max_work = max(bytes / 121, 10)
     printed = measure(document, max_work)
     expect max(printed.causes, printed.rest) <= 120 * max_work
+  }
+}
+
+test "the likeliest combinations go by their printed figures, and then by their numbers" {
+  text = `
+    outcome top = any {
+      a = fault @ 0.01126, b = fault @ 0.009, c = fault @ 0.01134
+      all { d = fault @ 0.2, e = fault @ 0.5, d }
+    }
+    `
+
+  lines = report_lines(text, 2, rank: 3)
+  expect lines.join("\n").contains(
+    "\n\nLikeliest listed combinations:\n  C4 1.00e-1 d + e\n  C1 1.13e-2 a\n  C3 1.13e-2 c\n\n"
+  )
+
+  expect lines.last_items(3).map(line => line.trim()) == [
+    "1.4.1 d [fault, 2.00e-1, shared]",
+    "1.4.2 e [fault, 5.00e-1]",
+    "1.4.3 d [shared, see 1.4.1]",
+  ]
+}
+
+fn faults_with_no_probability(cause: Cause) -> List<Text> {
+  if cause.inputs.is_empty() and cause.label.probability is none {
+    return [cause.label.name else panic("faults have names")]
+  }
+
+  cause.inputs.flat_map(input => faults_with_no_probability(input))
+}
+
+test "ranking refuses the outline's first fault with no probability, and no unused one" (
+  seed: u32,
+) {
+  document = random_document(seed, rated_share: 0.7)
+  if faults_with_no_probability(document.outcome).first() is some(name) {
+    expect report_lines(document.text, 1, rank: 1) fails Mistake(mistake)
+      and mistake.message.starts_with("`{name}` has no probability")
+  } else {
+    expect report_lines(document.text, 1, rank: 1) succeeds
   }
 }
