@@ -39,10 +39,11 @@ pub fn occurrences(tree: Tree, faults: [EventId]) -> List<Bool> {
   occurred
 }
 
-fn causes(tree: Tree, faults: [EventId]) -> Bool { occurrences(tree, faults)[tree.events.size - 1] }
+pub fn causes(tree: Tree, faults: [EventId]) -> Bool {
+  occurrences(tree, faults)[tree.events.size - 1]
+}
 
-// Tries every set of faults, and keeps those that cause the outcome with none to spare.
-pub fn combinations(tree: Tree, max_size: Int = Int.max_value()) -> List<Combination> {
+pub fn fault_sets(tree: Tree, max_size: Int = Int.max_value()) -> List<Combination> {
   var sets: List<Combination> = [[]]
   for id, event in tree.events {
     if event is :fault {
@@ -50,7 +51,12 @@ pub fn combinations(tree: Tree, max_size: Int = Int.max_value()) -> List<Combina
     }
   }
 
-  sets.filter(set => {
+  sets
+}
+
+// Tries every set of faults, and keeps those that cause the outcome with none to spare.
+pub fn combinations(tree: Tree, max_size: Int = Int.max_value()) -> List<Combination> {
+  fault_sets(tree, max_size).filter(set => {
     causes(tree, set) and set.all(spare => not causes(tree, set.filter(fault => fault != spare)))
   })
 }

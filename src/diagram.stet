@@ -1,0 +1,136 @@
+// A whole tree as a binary decision diagram. Each node asks whether one fault occurs, and no path
+// asks about a fault twice, which is what makes a shared cause count once in a probability.
+import ./budget { Budget }
+import ./tree { EventId, Gate, Tree }
+
+// This covers a node's memory, and the arithmetic that's done on it later.
+const steps_per_node = 2
+
+// A node is known by its position in the diagram's list. Every path ends at one of the first two.
+pub type NodeId = Size
+
+pub const no: NodeId = 0
+pub const yes: NodeId = 1
+
+// A path goes on to `present` if the fault occurs, and otherwise to `absent`.
+pub data Node { fault: EventId, absent: NodeId, present: NodeId }
+
+// The path from `top` ends at `yes` if the outcome occurs. A node comes after those that it leads
+// to.
+pub type Diagram { pub readonly nodes: List<Node>, pub readonly top: NodeId }
+
+// This stands for "if `test` then `then`, else `otherwise`".
+data Choice { test: NodeId, then: NodeId, otherwise: NodeId }
+
+type Builder {
+  nodes: List<Node>,
+  by_node: Map<Node, NodeId> = Map(),
+  answers: Map<Choice, NodeId> = Map(),
+}
+
+pub fn Diagram.new(tree: Tree, edit budget: Budget) -> Diagram {
+  // The two ends sort after every fault.
+  var builder = Builder {
+    nodes: [no, yes].map(end => Node { fault: tree.events.size, absent: end, present: end }),
+  }
+
+  var tops = List<NodeId>()
+  for id, event in tree.events {
+    top = match event {
+      :fault => builder.join(id, no, yes, edit budget)
+      :gate(gate) => builder.add_gate(gate, tops, edit budget)
+    }
+
+    tops.push(top)
+  }
+
+  Diagram { nodes: take builder.nodes, top: tops[tree.outcome()] }
+}
+
+// `tops` has the node for each event before this gate.
+fn Builder.add_gate(edit self, gate: Gate, tops: [NodeId], edit budget: Budget) -> NodeId {
+  // at_least[n] asks whether n of the inputs so far occur.
+  var at_least = List.filled(gate.needed + 1, no)
+  at_least[0] = yes
+
+  // Adding to the top of a diagram is quickest, so start with the last events.
+  inputs = gate.inputs.sorted().map(input => tops[input])
+  for remaining, input in reverse inputs {
+    // A lower count can't reach the gate's any more, and a higher one hasn't been reached yet.
+    lowest = max(gate.needed - remaining, 1)
+    highest = min(inputs.size - remaining, gate.needed)
+    for count in reverse lowest..highest + 1 {
+      choice = Choice { test: input, then: at_least[count - 1], otherwise: at_least[count] }
+      at_least[count] = @choose(choice, edit budget)
+    }
+  }
+
+  at_least[gate.needed]
+}
+
+// A path can be as long as the tree is wide, so this keeps its own stack.
+fn Builder.choose(edit self, wanted: Choice, edit budget: Budget) -> NodeId {
+  var pending = List<Choice>()
+  loop {
+    budget.spend(1)
+    if pending.is_empty() and @known_answer(wanted) is some(answer) { return answer }
+
+    choice = pending.last() else wanted
+    fault = @first_fault(choice)
+    (if_absent, if_present) = (@given(choice, fault, false), @given(choice, fault, true))
+    match (@known_answer(if_absent), @known_answer(if_present)) {
+      (none, _) => pending.push(if_absent)
+      (_, none) => pending.push(if_present)
+      (some(absent), some(present)) => {
+        node = @join(fault, absent, present, edit budget)
+        @answers[choice] = node
+        _ = pending.pop()
+      }
+    }
+  }
+}
+
+fn Builder.known_answer(self, choice: Choice) -> NodeId? {
+  if choice.test == yes or choice.then == choice.otherwise { return choice.then }
+  if choice.test == no { return choice.otherwise }
+  if choice.then == yes and choice.otherwise == no { return choice.test }
+  @answers.get(choice)
+}
+
+fn Builder.first_fault(self, choice: Choice) -> EventId {
+  min(@nodes[choice.test].fault, min(@nodes[choice.then].fault, @nodes[choice.otherwise].fault))
+}
+
+// Returns what's left of a choice once it's known whether its first fault occurs.
+fn Builder.given(self, choice: Choice, fault: EventId, occurs: Bool) -> Choice {
+  Choice {
+    test: @after(choice.test, fault, occurs),
+    then: @after(choice.then, fault, occurs),
+    otherwise: @after(choice.otherwise, fault, occurs),
+  }
+}
+
+fn Builder.after(self, id: NodeId, fault: EventId, occurs: Bool) -> NodeId {
+  node = @nodes[id]
+  if node.fault != fault { id } else if occurs { node.present } else { node.absent }
+}
+
+// Equal diagrams get the same node, so that an answer for one is found again for the other.
+fn Builder.join(
+  edit self,
+  fault: EventId,
+  absent: NodeId,
+  present: NodeId,
+  edit budget: Budget,
+) -> NodeId {
+  if absent == present { return absent }
+
+  node = Node { fault, absent, present }
+  if @by_node.get(node) is some(known) { return known }
+
+  budget.spend(steps_per_node)
+  added = @nodes.size
+  @nodes.push(node)
+  @by_node[node] = added
+  added
+}
