@@ -6,15 +6,16 @@
 const precision = 25
 
 const powers_of_ten: List<i128> =
-  List.filled_by(precision + 1, power => { i128(10.pow(power / 2)) * 10.pow(power - power / 2) })
+  List.filled_by(precision, power => { i128(10.pow(power / 2)) * 10.pow(power - power / 2) })
 
 const unit = powers_of_ten[precision - 1]
 const root_of_unit = powers_of_ten[(precision - 1) / 2]
 const lowest_written_exponent = -30
 
 // This is `digits / unit * 10^exponent`.
-pub type Probability { digits: i128, exponent: Int } where unit <= digits < 10 * unit
+pub type Probability { digits: i128, exponent: Int } where digits == 0 or unit <= digits < 10 * unit
 
+pub const impossible = Probability { digits: 0, exponent: 0 }
 pub const certain = Probability { digits: unit, exponent: 0 }
 
 // A probability as it's printed: 1.25e-4 has 125 hundredths.
@@ -55,15 +56,51 @@ pub fn Probability.times(self, other: Probability) -> Probability {
   normalized(product, @exponent + other.exponent)
 }
 
-// `digits` may have one digit too many.
+pub fn Probability.plus(self, other: Probability) -> Probability {
+  (mine, theirs, exponent) = aligned(self, other)
+  normalized(mine + theirs, exponent)
+}
+
+// The error in this is small beside the larger of the two, but needn't be beside the result.
+pub fn Probability.distance_to(self, other: Probability) -> Probability {
+  (mine, theirs, exponent) = aligned(self, other)
+  normalized((mine - theirs).abs(), exponent)
+}
+
+pub fn Probability.complement(self) -> Probability { @distance_to(certain) }
+
+// Returns the digits of each at the larger one's exponent, and that exponent.
+fn aligned(a: Probability, b: Probability) -> (i128, i128, Int) {
+  if a.digits == 0 { return (0, b.digits, b.exponent) }
+  if b.digits == 0 { return (a.digits, 0, a.exponent) }
+
+  exponent = max(a.exponent, b.exponent)
+  (a.shifted(exponent - a.exponent), b.shifted(exponent - b.exponent), exponent)
+}
+
+fn Probability.shifted(self, places: Size) -> i128 {
+  if places < precision { @digits / powers_of_ten[places] } else { 0 }
+}
+
+// `digits` may have too few digits, or one too many.
 fn normalized(digits: i128, exponent: Int) -> Probability {
+  if digits == 0 { return impossible }
   if digits >= 10 * unit {
     return Probability { digits: digits / 10, exponent: exponent + 1 }
   }
 
-  Probability { digits, exponent }
+  var places = 0
+  while digits * powers_of_ten[places] < unit { places += 1 }
+  Probability { digits: digits * powers_of_ten[places], exponent: exponent - places }
 }
 
+// `whole` can't be `impossible`.
+pub fn Probability.thousandths_of(self, whole: Probability) -> Int {
+  (numerator, denominator, _) = aligned(self, whole)
+  rounded(numerator * 1_000, denominator)
+}
+
+// `impossible` has no figure. It needs none, since every fault may occur, and so every gate may.
 pub fn Probability.figure(self) -> Figure {
   hundredths = rounded(@digits * 100, unit)
   if hundredths == 1_000 { return Figure { exponent: @exponent + 1, hundredths: 100 } }

@@ -51,3 +51,28 @@ test "a product never becomes too small to print" {
   for _ in 0..1_000 { product = product.times(written("1e-30")) }
   expect "{product.figure()}" == "2.50e-30001"
 }
+
+test "sums and distances line up their digits" {
+  expect written("0.95").plus(written("0.05")) == certain
+  expect written("2e-30").plus(written("1e-6")) == written("1.{"0".repeat(23)}2e-6")
+  expect written("0.{"9".repeat(24)}").complement() == written("1e-24")
+  expect certain.complement() == impossible and impossible.complement() == certain
+
+  tiny = written("1e-30").times(written("3e-30"))
+  expect tiny.plus(impossible) == tiny and impossible.plus(tiny) == tiny
+  expect tiny.times(impossible) == impossible and tiny.complement() == certain
+}
+
+test "a share is the nearest, with halves up" {
+  whole = written("2e-20")
+  expect written("1e-23").thousandths_of(whole) == 1
+  expect written("0.999999998e-23").thousandths_of(whole) == 0
+  expect whole.thousandths_of(whole) == 1_000 and impossible.thousandths_of(whole) == 0
+}
+
+test "a true half is rounded up, though digits were lost on the way to it" {
+  var product = written("0.1125")
+  for _ in 0..100 { product = product.times(written("0.5")) }
+  for _ in 0..100 { product = product.times(written("0.2")) }
+  expect product.digits < written("0.1125").digits and "{product.figure()}" == "1.13e-101"
+}

@@ -1,0 +1,33 @@
+import ./exact
+import ./model { gate, random_tree }
+import ./tree { Event }
+
+fn assess_written(tree: Tree, numbers: [Text]) -> Risk {
+  probabilities = numbers.map(number => probability.parse(number) else panic("it's in range"))
+  var budget = Budget { steps: 1_000_000 }
+  assess(tree, fault => probabilities[fault], edit budget)
+}
+
+test "the figures are those from adding up every set of faults exactly" (seed: u32) {
+  tree = random_tree(seed)
+  probabilities = exact.random_probabilities(tree, seed)
+  risk = assess_written(tree, probabilities.map(number => number.written()))
+  expect "{risk.outcome.figure()}" == exact.outcome(tree, probabilities).printed()
+  for id, event in tree.events {
+    expected = if event is :fault { exact.share(tree, probabilities, id) } else { 0 }
+    expect risk.avoidable[id].thousandths_of(risk.outcome) == expected
+  }
+}
+
+test "a shared cause counts once" {
+  tree = Tree { events: [:fault, gate(1, [0]), gate(each(1, 2, 3), [0, 0, 1])] }
+  expect "{assess_written(tree, ["0.1"]).outcome.figure()}" == "1.00e-1"
+}
+
+test "many tiny faults add up, though one minus each is one to 25 digits" {
+  all: List<Size> = List.filled_by(2_000, id => id)
+  tree = Tree { events: List.filled(2_000, Event.fault) + [gate(1, all)] }
+  risk = assess_written(tree, all.map(_ => "1e-30"))
+  expect "{risk.outcome.figure()}" == "2.00e-27"
+  expect all.all(fault => risk.avoidable[fault].thousandths_of(risk.outcome) == 1)
+}
