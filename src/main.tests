@@ -226,3 +226,39 @@ test "with --rank, a fault with no probability is a mistake" with scenarios {
     }
   })
 }
+
+test "if the ranking's work runs out, the rest is printed and the exit code is 3" with scenarios {
+  expected = """
+    Larger combinations may exist: raise --max-size.
+
+    The outcome's probability was CUT SHORT by the work limit: raise --max-work.
+
+    Likeliest listed combinations:
+      C1 5.00e-1 lone
+
+    Single faults: 1
+    """
+
+  // Every `a` comes before every `b`, so the diagram has to remember each set of them.
+  firsts = List.filled_by(12, n => "a{n} = fault @ 0.1").join(" ")
+  pairs = List.filled_by(12, n => "all \{ a{n}, b{n} = fault @ 0.1 }").join(" ")
+  input = "outcome top = any \{ lone = fault @ 0.5, all \{ {firsts} } {pairs} }"
+  with_tool(() => {
+    expect run_command("-s 1 -w 5000", input: input).exit_code == 0
+    result = run_command("-s 1 -w 5000 -r 3", input: input)
+    expect result.exit_code == 3 and result.stdout.contains(expected)
+    expect result.stdout.contains("1.1 lone [fault, 5.00e-1]")
+    expect run_command("-s 1 -r 3", input: input).exit_code == 0
+  })
+}
+
+test "a search that runs out of work doesn't stop the ranking" with scenarios {
+  // A majority of an odd number of even chances is itself an even chance.
+  faults = List.filled_by(41, n => "f{n} = fault @ 0.5").join(" ")
+  with_tool(() => {
+    result = run_command("-s 21 -w 3000 -r 1", input: "outcome top = at least 21 \{ {faults} }")
+    expect result.exit_code == 3 and result.stdout.contains("The search was CUT SHORT by the work")
+    expect result.stdout.contains("Probability of the outcome: 5.00e-1\n")
+    expect result.stdout.contains("Faults that matter most:\n  12.5% f0 (1.1)\n\n")
+  })
+}

@@ -1,17 +1,25 @@
-// Says which combinations are likeliest.
+// Says how likely the outcome is, which combinations are likeliest and which faults matter most.
+import ./budget { Budget, OutOfWork }
 import ./expansion { Expansion }
 import ./families { Combination }
 import ./notation { Mistake }
 import ./probability { Figure, Probability, certain }
+import ./risk { Risk, assess }
 import ./tree { EventId }
 
 // How many lines each ranked list may have.
 pub type Count = Int where it >= 1
 
-pub data Ranking { likeliest: List<Likelihood> }
+// `whole_tree` is none if the work ran out.
+pub data Ranking { likeliest: List<Likelihood>, whole_tree: WholeTree? }
+
+pub data WholeTree { outcome: Figure, most_important: List<Importance> }
 
 // `combination` is a position in the search's list.
 pub data Likelihood { combination: Size, figure: Figure }
+
+// This much of the outcome's probability would go if the fault never occurred.
+pub data Importance { fault: EventId, thousandths: Int }
 
 // Refuses the first fault that has no probability. Faults' ids are in the outline's order.
 pub fn check_probabilities(expansion: Expansion) {
@@ -27,14 +35,23 @@ pub fn check_probabilities(expansion: Expansion) {
 }
 
 // The expansion has to have passed `check_probabilities`.
-pub fn rank(expansion: Expansion, combinations: [Combination], count: Count) -> Ranking {
-  Ranking { likeliest: likeliest(expansion, combinations, count) }
+pub fn rank(
+  expansion: Expansion,
+  combinations: [Combination],
+  count: Count,
+  edit budget: Budget,
+) -> Ranking {
+  Ranking {
+    likeliest: likeliest(expansion, combinations, count),
+    whole_tree: whole_tree(expansion, count, edit budget),
+  }
 }
 
 fn probability_of(expansion: Expansion, fault: EventId) -> Probability {
   expansion.labels[fault].probability else panic("a fault with no probability has been refused")
 }
 
+// This takes no work from the budget, since the search has paid for each combination's faults.
 fn likeliest(expansion: Expansion, combinations: [Combination], count: Count) -> List<Likelihood> {
   var ranked = List<Likelihood>()
   for index, faults in combinations {
@@ -45,6 +62,31 @@ fn likeliest(expansion: Expansion, combinations: [Combination], count: Count) ->
 
   // The sort is stable, so those that print alike stay in the list's order.
   ranked.sort_by(entry => (-entry.figure.exponent, -entry.figure.hundredths))
+  ranked.truncate(count)
+  ranked
+}
+
+fn whole_tree(expansion: Expansion, count: Count, edit budget: Budget) -> WholeTree? {
+  assessed = assess(
+    expansion.tree,
+    fault => probability_of(expansion, fault),
+    edit budget,
+  ) catch OutOfWork(_) {
+    return none
+  }
+
+  WholeTree { outcome: assessed.outcome.figure(), most_important: most_important(assessed, count) }
+}
+
+fn most_important(assessed: Risk, count: Count) -> List<Importance> {
+  var ranked = List<Importance>()
+  for fault, avoidable in assessed.avoidable {
+    thousandths = avoidable.thousandths_of(assessed.outcome)
+    if thousandths > 0 { ranked.push(Importance { fault, thousandths }) }
+  }
+
+  // The sort is stable, so those that print alike stay in the outline's order.
+  ranked.sort_by_int(entry => -entry.thousandths)
   ranked.truncate(count)
   ranked
 }

@@ -78,13 +78,19 @@ pub fn write<E>(
     edit budget,
   )
 
-  ranked = limits.rank.map(count => ranking.rank(expanded, findings.combinations, count))
+  // So has ranking, which therefore can't change what the search finds, or be stopped by it.
+  budget = Budget { steps: limits.max_work }
+  ranked =
+    limits.rank.map(count => ranking.rank(expanded, findings.combinations, count, edit budget))
+
   report = Report { expansion: expanded, findings, traced, ranked, outline, scenario }
   report.write_summary(limits, print)
   report.write_ranking(print)
   report.write_combinations(print)
   report.write_outline(print)
-  if report.findings.ending is :work_limit or not report.is_fully_traced() {
+  if report.findings.ending is :work_limit
+      or not report.is_fully_traced()
+      or report.is_ranking_cut_short() {
     :ran_out
   } else {
     :enough
@@ -110,6 +116,10 @@ fn lay_out(document: Document, edit budget: Budget) -> (Expansion, Outline, List
 }
 
 fn Report.is_fully_traced(self) -> Bool { @traced.size == @findings.combinations.size }
+
+fn Report.is_ranking_cut_short(self) -> Bool {
+  @ranked is some(ranked) and ranked.whole_tree is none
+}
 
 fn Report.write_summary<E>(self, limits: Limits, print: fn(Str) fails E) {
   tree = @expansion.tree
@@ -153,10 +163,25 @@ fn work_limit_line(limits: Limits) -> Text {
 fn Report.write_ranking<E>(self, print: fn(Str) fails E) {
   ranked = @ranked else return
   print("")
+  if ranked.whole_tree is some(whole_tree) {
+    print("Probability of the outcome: {whole_tree.outcome}")
+  } else {
+    print("The outcome's probability was CUT SHORT by the work limit: raise --max-work.")
+  }
+
+  print("")
   print(list_heading("Likeliest listed combinations", ranked.likeliest.size))
   for entry in ranked.likeliest {
     names = @findings.combinations[entry.combination].map(fault => @expansion.fault_name(fault))
     print("  C{entry.combination + 1} {entry.figure} {names.join(" + ")}")
+  }
+
+  faults = ranked.whole_tree?.most_important else return
+  print("")
+  print(list_heading("Faults that matter most", faults.size))
+  for entry in faults {
+    percentage = "{entry.thousandths / 10}.{entry.thousandths % 10}%"
+    print("  {percentage} {@expansion.fault_name(entry.fault)} ({@outline.number(entry.fault)})")
   }
 }
 

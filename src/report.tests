@@ -1,4 +1,5 @@
 import ./documents { Cause, random_document }
+import ./exact { Exact }
 import ./model
 import ./notation { Mistake }
 import ./parser
@@ -37,11 +38,12 @@ expect report_lines(`part p = fault b = fault outcome top = fault a = fault`, 1)
   == "Defined, but not in the tree: b, a, part p"
 
 // Event n is named `e` and its number.
-fn notation_for(tree: Tree) -> Text {
+fn notation_for(tree: Tree, probabilities: [Exact] = []) -> Text {
   var text = ""
   for id, event in tree.events {
     if id == tree.events.size - 1 { text.add("outcome ") }
     text.add(match event {
+      :fault if not probabilities.is_empty() => "e{id} = fault @ {probabilities[id].written()}\n"
       :fault => "e{id} = fault\n"
       :gate(gate) => {
         inputs = gate.inputs.map(input => "e{input}").join(" ")
@@ -388,4 +390,93 @@ test "ranking refuses the outline's first fault with no probability, and no unus
   } else {
     expect report_lines(document.text, 1, rank: 1) succeeds
   }
+}
+
+// Works out the three blocks by exact fractions, for a tree whose report without them is `plain`.
+fn model_blocks(tree: Tree, probabilities: [Exact], plain: [Text], count: Int) -> List<List<Text>> {
+  var likeliest = List<(Int, Int, Int, Text)>()
+  for index, faults in printed_combinations(plain) {
+    product = exact.product(faults.map(fault => probabilities[fault]))
+    (exponent, digits) = product.figure()
+    names = faults.map(fault => "e{fault}").join(" + ")
+    likeliest.push((-exponent, -digits, index, "  C{index + 1} {product.printed()} {names}"))
+  }
+
+  var important = List<(Int, Int, Text)>()
+  for index, line in plain {
+    (number, fault) = fault_entry(line) else continue
+    share = exact.share(tree, probabilities, fault)
+    text = "  {(F64(share) / 10.0).to_fixed(1)}% e{fault} ({number})"
+    if not text.starts_with("  0.0%") { important.push((-share, index, text)) }
+  }
+
+  [
+    ["", "Probability of the outcome: {exact.outcome(tree, probabilities).printed()}"],
+    block(
+      "Likeliest listed combinations:",
+      likeliest.sorted().first_items(count).map(row => row.3),
+    ),
+    block("Faults that matter most:", important.sorted().first_items(count).map(row => row.2)),
+  ]
+}
+
+fn block(heading: Str, rows: List<Text>) -> List<Text> {
+  start: List<Text> = ["", "{heading}{if rows.is_empty() { " none" } else { "" }}"]
+  start + rows
+}
+
+// Returns the number and the event in an outline's line such as "1.2 e7 [fault]".
+fn fault_entry(line: Str) -> (Text, EventId)? {
+  if not line.contains("[fault") { return none }
+  words = line.words().list()
+  (words[0], Size(words[1][1..].to_int() else panic("a number")))
+}
+
+// Puts the blocks after the lines on how far the search got, and the probabilities in the outline.
+fn with_ranking(plain: [Text], blocks: List<Text>, probabilities: [Exact]) -> List<Text> {
+  var lines = List<Text>(), blanks = 0
+  for line in plain {
+    if line.is_empty() { blanks += 1 }
+    if line.is_empty() and blanks == 2 { lines.extend(blocks) }
+    lines.push(match fault_entry(line) {
+      some((_, fault)) => line.replace("[fault", "[fault, {probabilities[fault].printed()}")
+      none => line
+    })
+  }
+
+  lines
+}
+
+test "at any limits, ranking adds the exact figures to a report, and changes nothing else" (
+  seed: u32,
+  size: u8,
+  length: u8,
+) {
+  tree = model.random_tree(seed)
+  probabilities = exact.random_probabilities(tree, seed)
+  document = parser.parse(notation_for(tree, probabilities))
+  rank = 1 + Int(length) % 12
+  for max_work in [150, 300, 600, 1_000_000] {
+    limits = Limits { max_size: 1 + size % 5, max_work }
+    var plain = List<Text>(), lines = List<Text>()
+    plain_work = write(document, limits, line => plain.push(line))
+    work = write(document, Limits { ..limits, rank }, line => lines.push(line))
+    if plain[1].contains("too large to expand") {
+      expect lines == plain and work == :ran_out
+      continue
+    }
+
+    var blocks = model_blocks(tree, probabilities, plain, rank)
+    cut_short = "The outcome's probability was CUT SHORT by the work limit: raise --max-work."
+    is_cut_short = max_work < 1_000_000 and lines.has(cut_short)
+    if is_cut_short { blocks = [["", cut_short], blocks[1]] }
+    expect lines == with_ranking(plain, blocks.flat_map(rows => rows), probabilities)
+    expect work == if is_cut_short { :ran_out } else { plain_work }
+  }
+}
+
+test "no fault matters if the outcome is certain without it" {
+  lines = report_lines(`outcome top = any { a = fault @ 1, b = fault @ 1 }`, 1, rank: 5)
+  expect lines.has("Probability of the outcome: 1.00e0")
+  expect lines.has("Faults that matter most: none")
 }
