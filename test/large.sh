@@ -2,10 +2,11 @@
 # Runs the built program, $PROGRAM, on very wide, deep and explosive trees, at its default limits.
 set -eu
 
-# Runs the program on the file `in`, and checks its exit code and a line of its report.
+# Runs the program on the file `in`, and checks its exit code and a line of its report. A third
+# argument is an option to give it.
 expect_report() {
   code=0
-  timeout 60 "$PROGRAM" in > out || code=$?
+  timeout 60 "$PROGRAM" in ${3-} > out || code=$?
   [ "$code" = "$1" ] || { echo "expected exit code $1 for '$2', but got $code"; exit 1; }
   grep -qF -- "$2" out || { echo "expected '$2', but got: $(head out)"; exit 1; }
 }
@@ -56,3 +57,27 @@ expect_report 3 'The tree is too large to expand'
   echo "outcome top = fault part p($parameters) = any { $parameters }"
 } > in
 expect_report 3 'The tree is too large to expand'
+
+# Prints $1 faults, each with the probability $2.
+rated_faults() { faults "$1" | sed "s/$/ @ $2/"; }
+
+# This is close to 1 - e^-2, where a sum of the combinations would be 2.
+{ echo 'outcome top = any {'; rated_faults 200000 1e-5; echo '}'; } > in
+expect_report 0 'Probability of the outcome: 8.65e-1' --rank=200000
+
+{ echo 'outcome top = all {'; rated_faults 200000 1e-30; echo '}'; } > in
+expect_report 0 'Probability of the outcome: 1.00e-6000000' --rank=200000
+
+# Joining these follows a path of 100,000 nodes. Their pairs are too many to list.
+{
+  echo 'outcome top = all { a = new channel, b = new channel }'
+  echo 'part channel = any {'; rated_faults 100000 1e-5; echo '}'
+} > in
+expect_report 3 'Probability of the outcome: 4.00e-1' --rank=5
+
+# In the outline's order, these 60 pairs need 2^60 nodes.
+{
+  echo 'outcome top = any { all {'; rated_faults 60 0.1; echo '}'
+  seq 60 | sed 's/.*/all { f&, g& = fault @ 0.1 }/'; echo '}'
+} > in
+expect_report 3 "The outcome's probability was CUT SHORT by the work limit" --rank=5
