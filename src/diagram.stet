@@ -1,7 +1,10 @@
 // A whole tree as a binary decision diagram. Each node asks whether one fault occurs, and no path
 // asks about a fault twice, which is what makes a shared cause count once in a probability.
+part diagram_proof
+
 import ./budget { Budget }
-import ./tree { EventId, Gate, Tree }
+import ./families { Scenario, any_scenario }
+import ./tree { EventId, Gate, Tree, occurrences }
 
 // This covers a node's memory, and the arithmetic that's done on it later.
 const steps_per_node = 2
@@ -18,6 +21,8 @@ pub data Node { fault: EventId, absent: NodeId, present: NodeId }
 // The path from `top` ends at `yes` if the outcome occurs. A node comes after those that it leads
 // to.
 pub type Diagram { pub readonly nodes: List<Node>, pub readonly top: NodeId }
+  // Faults rise along every path, so none is asked about twice.
+  claim is_ordered(@nodes) and @top < @nodes.size
 
 // This stands for "if `test` then `then`, else `otherwise`".
 data Choice { test: NodeId, then: NodeId, otherwise: NodeId }
@@ -26,29 +31,64 @@ type Builder {
   nodes: List<Node>,
   by_node: Map<Node, NodeId> = Map(),
   answers: Map<Choice, NodeId> = Map(),
-}
 
-pub fn Diagram.new(tree: Tree, edit budget: Budget) -> Diagram {
+  // Whether the scenario's path from each node ends at `yes`.
+  scenario: Scenario,
+  verdicts: ProofOnly<List<Bool>> = proof_only([false, true]),
+}
+  claim is_ordered(@nodes) and are_verdicts(@nodes, @verdicts, @scenario)
+  claim every node, id in @by_node { 2 <= id < @nodes.size and @nodes[id] == node }
+  claim every choice, answer in @answers { is_answer(@nodes, @verdicts, choice, answer) }
+
+pub fn Diagram.new(
+  tree: Tree,
+  edit budget: Budget,
+  scenario: Scenario = any_scenario(),
+) -> Diagram {
+  claim if succeeds {
+    ends_at_yes(result.nodes, result.top, scenario) == tree.is_caused_by(scenario)
+  }
+
   // The two ends sort after every fault.
   var builder = Builder {
     nodes: [no, yes].map(end => Node { fault: tree.events.size, absent: end, present: end }),
+    scenario,
   }
 
   var tops = List<NodeId>()
   for id, event in tree.events {
+    invariant tops.size == id
+      and builder.scenario == scenario
+      and builder.nodes[no].fault == tree.events.size
+    invariant every done, node in tops {
+      node < builder.nodes.size
+        and builder.verdicts[node] == occurrences(tree.events[..id], scenario)[done]
+    }
+
     top = match event {
       :fault => builder.join(id, no, yes, edit budget)
       :gate(gate) => builder.add_gate(gate, tops, edit budget)
     }
 
+    spec occurred = occurrences(tree.events[..id + 1], scenario)
+    prove occurred[..id] == occurrences(tree.events[..id], scenario)
+    prove builder.verdict(top) == occurred[id]
     tops.push(top)
   }
 
+  proof verdict_is_end_of_path(builder.nodes, builder.verdicts, scenario, tops[tree.outcome()])
   Diagram { nodes: take builder.nodes, top: tops[tree.outcome()] }
 }
 
 // `tops` has the node for each event before this gate.
 fn Builder.add_gate(edit self, gate: Gate, tops: [NodeId], edit budget: Budget) -> NodeId {
+  proved require every input in gate.inputs { input < tops.size }
+  proved require every top in tops { top < @nodes.size }
+  claim @extends(old self)
+  claim if succeeds {
+    @stands_for(result, gate.inputs.count(input => (old self).verdict(tops[input])) >= gate.needed)
+  }
+
   // at_least[n] asks whether n of the inputs so far occur.
   var at_least = List.filled(gate.needed + 1, no)
   at_least[0] = yes
@@ -56,10 +96,24 @@ fn Builder.add_gate(edit self, gate: Gate, tops: [NodeId], edit budget: Budget) 
   // Adding to the top of a diagram is quickest, so start with the last events.
   inputs = gate.inputs.sorted().map(input => tops[input])
   for remaining, input in reverse inputs {
+    invariant @extends(old self) and at_least.size == gate.needed + 1 and at_least[0] == yes
+    invariant every count in max(gate.needed - remaining, 0)..at_least.size {
+      @stands_for(at_least[count], (old self).occurring(inputs[remaining..]) >= count)
+    }
+
     // A lower count can't reach the gate's any more, and a higher one hasn't been reached yet.
     lowest = max(gate.needed - remaining, 1)
     highest = min(inputs.size - remaining, gate.needed)
     for count in reverse lowest..highest + 1 {
+      invariant @extends(old self) and at_least.size == gate.needed + 1 and at_least[0] == yes
+      invariant every lower in max(gate.needed - remaining - 1, 0)..count {
+        @stands_for(at_least[lower], (old self).occurring(inputs[remaining + 1..]) >= lower)
+      }
+
+      invariant every done in count..at_least.size {
+        @stands_for(at_least[done], (old self).occurring(inputs[remaining..]) >= done)
+      }
+
       choice = Choice { test: input, then: at_least[count - 1], otherwise: at_least[count] }
       at_least[count] = @choose(choice, edit budget)
     }
@@ -70,8 +124,15 @@ fn Builder.add_gate(edit self, gate: Gate, tops: [NodeId], edit budget: Budget) 
 
 // A path can be as long as the tree is wide, so this keeps its own stack.
 fn Builder.choose(edit self, wanted: Choice, edit budget: Budget) -> NodeId {
+  proved require has_operands(@nodes, wanted)
+  claim @extends(old self)
+  claim if succeeds { is_answer(@nodes, @verdicts, wanted, result) }
+
   var pending = List<Choice>()
   loop {
+    invariant @extends(old self)
+      and every waiting in pending { has_operands(@nodes, waiting) and waiting.test >= 2 }
+
     budget.spend(1)
     if pending.is_empty() and @known_answer(wanted) is some(answer) { return answer }
 
@@ -91,6 +152,13 @@ fn Builder.choose(edit self, wanted: Choice, edit budget: Budget) -> NodeId {
 }
 
 fn Builder.known_answer(self, choice: Choice) -> NodeId? {
+  proved require has_operands(@nodes, choice)
+  claim if result is some(answer) {
+    is_answer(@nodes, @verdicts, choice, answer)
+  } else {
+    choice.test >= 2
+  }
+
   if choice.test == yes or choice.then == choice.otherwise { return choice.then }
   if choice.test == no { return choice.otherwise }
   if choice.then == yes and choice.otherwise == no { return choice.test }
@@ -103,6 +171,10 @@ fn Builder.first_fault(self, choice: Choice) -> EventId {
 
 // Returns what's left of a choice once it's known whether its first fault occurs.
 fn Builder.given(self, choice: Choice, fault: EventId, occurs: Bool) -> Choice {
+  proved require has_operands(@nodes, choice) and choice.test >= 2 and fault == @first_fault(choice)
+  claim has_operands(@nodes, result) and @first_fault(result) > fault
+  claim if occurs == @scenario.has(fault) { @verdict_of(result) == @verdict_of(choice) }
+
   Choice {
     test: @after(choice.test, fault, occurs),
     then: @after(choice.then, fault, occurs),
@@ -123,6 +195,14 @@ fn Builder.join(
   present: NodeId,
   edit budget: Budget,
 ) -> NodeId {
+  proved require absent < @nodes.size and present < @nodes.size
+  proved require fault < @nodes[absent].fault and fault < @nodes[present].fault
+  claim @extends(old self)
+  claim if succeeds {
+    @stands_for(result, @verdict(if @scenario.has(fault) { present } else { absent }))
+      and @nodes[result].fault >= fault
+  }
+
   if absent == present { return absent }
 
   node = Node { fault, absent, present }
@@ -131,6 +211,8 @@ fn Builder.join(
   budget.spend(steps_per_node)
   added = @nodes.size
   @nodes.push(node)
+  @verdicts =
+    proof_only(@verdicts + [@verdicts[if @scenario.has(fault) { present } else { absent }]])
   @by_node[node] = added
   added
 }

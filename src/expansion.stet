@@ -5,7 +5,7 @@ part expansion_proof
 import ./budget { Budget }
 import ./meaning {
   Place, are_distinct, follows_body, full_name, has_clear_names, is_as_written, is_name_of,
-  is_tree_of, part_made_by, place_named, place_of_input,
+  is_tree_of, part_made_by, place_named, place_of_input, probability_at,
 }
 import ./names
 import ./notation { DefinitionId, Document, Mistake, PartId, Reference, Rule, max_levels }
@@ -89,6 +89,9 @@ type Expander {
   claim every id, label in @labels {
     id < @places.size and is_name_of(@document, @places[id], label.name)
   }
+  claim every id, label in @labels {
+    id < @places.size and label.probability == probability_at(@document, @places[id])
+  }
 
 pub fn expand(document: Document, edit budget: Budget) -> Expansion {
   claim if succeeds { has_clear_names(document) }
@@ -96,6 +99,12 @@ pub fn expand(document: Document, edit budget: Budget) -> Expansion {
   claim if succeeds {
     result.labels.size == result.places.size
       and every id, label in result.labels { is_name_of(document, result.places[id], label.name) }
+  }
+
+  claim if succeeds {
+    every id, label in result.labels {
+      id < result.places.size and label.probability == probability_at(document, result.places[id])
+    }
   }
 
   names.check(document, edit budget)

@@ -1,6 +1,7 @@
 // What a document means, for claims to speak of. It follows README.md's table, and uses none of the
 // code that looks up names or expands them.
 import ./notation { Definition, DefinitionId, Document, Input, Name, Part, PartId, Reference, Rule }
+import ./probability { Probability }
 import ./tree { Event }
 
 // The part that a definition is an instance of, or none if it's a fault or a gate.
@@ -126,6 +127,17 @@ pub spec fn is_name_of(document: Document, place: [DefinitionId], name: Text?) -
   } else {
     full_name(document, place) is none
   }
+}
+
+// The probability that's written for a place. An instance that gives none has its part's.
+pub spec fn probability_at(document: Document, place: [DefinitionId]) -> Probability? {
+  id = try place.last()
+  definition = try document.definitions.get(id)
+  if definition.probability is some(own) { return own.value }
+
+  part = try document.parts.get(try part_made_by(document, id))
+  body = try document.definitions.get(part.body)
+  body.probability?.value
 }
 
 // The place that a reference stands for, when it's read in the instance at the place `reader`, or

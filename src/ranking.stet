@@ -21,8 +21,18 @@ pub data Likelihood { combination: Size, figure: Figure }
 // This much of the outcome's probability would go if the fault never occurred.
 pub data Importance { fault: EventId, thousandths: Int }
 
+pub spec fn has_all_probabilities(expansion: Expansion) -> Bool {
+  every id, event in expansion.tree.events {
+    if event is :fault {
+      expansion.labels.get(id) is some(label) and label.probability is not none
+    }
+  }
+}
+
 // Refuses the first fault that has no probability. Faults' ids are in the outline's order.
 pub fn check_probabilities(expansion: Expansion) {
+  claim succeeds == has_all_probabilities(expansion)
+
   for id, event in expansion.tree.events {
     if event is :fault and expansion.labels[id].probability is none {
       name = expansion.fault_name(id)
@@ -34,13 +44,14 @@ pub fn check_probabilities(expansion: Expansion) {
   }
 }
 
-// The expansion has to have passed `check_probabilities`.
 pub fn rank(
   expansion: Expansion,
   combinations: [Combination],
   count: Count,
   edit budget: Budget,
 ) -> Ranking {
+  proved require has_all_probabilities(expansion)
+
   Ranking {
     likeliest: likeliest(expansion, combinations, count),
     whole_tree: whole_tree(expansion, count, edit budget),

@@ -59,6 +59,11 @@ pub fn write<E>(
     every search.search returned findings { findings.ending is not :work_limit }
   }
 
+  // The same goes for the ranking.
+  claim if succeeds and result is :enough {
+    every ranking.rank returned ranked { ranked.whole_tree is not none }
+  }
+
   var budget = Budget { steps: limits.max_work }
   (expanded, outline, widths) = lay_out(document, edit budget) catch OutOfWork(_) {
     print(work_limit_line(limits))

@@ -1,0 +1,81 @@
+// What the proof knows about a diagram. It fixes one scenario, which is any list of faults that
+// have occurred, and follows that scenario's path.
+part of diagram
+
+// This is what a diagram means: where the path from a node ends when just these faults occur.
+spec fn ends_at_yes(nodes: [Node], id: NodeId, faults: [EventId]) -> Bool {
+  decreases id
+
+  if not (2 <= id < nodes.size) { return id == yes }
+
+  next = if faults.has(nodes[id].fault) { nodes[id].present } else { nodes[id].absent }
+  next < id and ends_at_yes(nodes, next, faults)
+}
+
+spec fn is_ordered(nodes: [Node]) -> Bool {
+  nodes.size >= 2 and nodes[no].fault == nodes[yes].fault and every id in 2..nodes.size {
+    node = nodes[id]
+    node.absent < id
+      and node.present < id
+      and node.fault < nodes[node.absent].fault
+      and node.fault < nodes[node.present].fault
+      and node.fault < nodes[no].fault
+  }
+}
+
+spec fn are_verdicts(nodes: [Node], verdicts: [Bool], faults: [EventId]) -> Bool {
+  verdicts.size == nodes.size
+    and nodes.size >= 2
+    and verdicts[yes]
+    and not verdicts[no]
+    and every id in 2..nodes.size {
+      next = if faults.has(nodes[id].fault) { nodes[id].present } else { nodes[id].absent }
+      next < id and verdicts[id] == verdicts[next]
+    }
+}
+
+proof fn verdict_is_end_of_path(nodes: [Node], verdicts: [Bool], faults: [EventId], id: NodeId) {
+  require are_verdicts(nodes, verdicts, faults), id < nodes.size
+  claim verdicts[id] == ends_at_yes(nodes, id, faults)
+  decreases id
+
+  if id >= 2 {
+    next = if faults.has(nodes[id].fault) { nodes[id].present } else { nodes[id].absent }
+    verdict_is_end_of_path(nodes, verdicts, faults, next)
+  }
+}
+
+spec fn has_operands(nodes: [Node], choice: Choice) -> Bool {
+  choice.test < nodes.size and choice.then < nodes.size and choice.otherwise < nodes.size
+}
+
+// This is what a choice means.
+spec fn is_answer(nodes: [Node], verdicts: [Bool], choice: Choice, answer: NodeId) -> Bool {
+  if not (has_operands(nodes, choice) and answer < nodes.size and nodes.size == verdicts.size) {
+    return false
+  }
+
+  first =
+    min(nodes[choice.test].fault, min(nodes[choice.then].fault, nodes[choice.otherwise].fault))
+  chosen = if verdicts[choice.test] { choice.then } else { choice.otherwise }
+  nodes[answer].fault >= first and verdicts[answer] == verdicts[chosen]
+}
+
+// Whether every earlier node still means what it did.
+spec fn Builder.extends(self, earlier: Builder) -> Bool {
+  earlier.nodes.is_prefix_of(@nodes)
+    and earlier.verdicts.is_prefix_of(@verdicts)
+    and @scenario == earlier.scenario
+}
+
+spec fn Builder.verdict(self, id: NodeId) -> Bool { id < @verdicts.size and @verdicts[id] }
+
+spec fn Builder.verdict_of(self, choice: Choice) -> Bool {
+  if @verdict(choice.test) { @verdict(choice.then) } else { @verdict(choice.otherwise) }
+}
+
+spec fn Builder.stands_for(self, id: NodeId, occurs: Bool) -> Bool {
+  id < @nodes.size and @verdict(id) == occurs
+}
+
+spec fn Builder.occurring(self, inputs: [NodeId]) -> Int { inputs.count(input => @verdict(input)) }
