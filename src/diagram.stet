@@ -105,7 +105,6 @@ fn Builder.add_gate(edit self, gate: Gate, tops: [NodeId], edit budget: Budget) 
     lowest = max(gate.needed - remaining, 1)
     highest = min(inputs.size - remaining, gate.needed)
     for count in reverse lowest..highest + 1 {
-      invariant @extends(old self) and at_least.size == gate.needed + 1 and at_least[0] == yes
       invariant every lower in max(gate.needed - remaining - 1, 0)..count {
         @stands_for(at_least[lower], (old self).occurring(inputs[remaining + 1..]) >= lower)
       }
