@@ -2,11 +2,13 @@
 
 Reads a fault tree, and finds the smallest combinations of faults that cause its outcome. It points
 out where one fault defeats safeguards that were meant to be independent, and prints a numbered
-outline for the design review.
+outline for the design review. Given the faults' probabilities, it also says how likely the outcome
+is, and which faults matter most.
 
     stet release -o out/faulttree
     out/faulttree examples/pump.ft
     out/faulttree examples/pump.ft --max-size 4
+    out/faulttree examples/device.ft --max-size 2 --rank 8
 
 With no file, it reads standard input. Given this:
 
@@ -72,20 +74,51 @@ instead, as in `left = new sensor "Left" @ 0.01`.
     reference  = NAME { "." NAME }
     chance     = "@" DIGITS [ "." DIGITS ] [ ( "e" | "E" ) [ "+" | "-" ] DIGITS ]
 
+## Ranking
+
+With `-r N` or `--rank N`, every fault in the tree needs a probability. The outline shows them, and
+the report gains three blocks. These are for the alarm above, with `@ 0.01` on the coil and `@ 1e-6`
+on the supply, and `--rank 2`:
+
+    Probability of the outcome: 1.01e-4
+
+    Likeliest listed combinations:
+      C2 1.00e-4 main.coil + spare.coil
+      C1 1.00e-6 supply
+
+    Faults that matter most:
+      99.0% main.coil (1.1.1)
+      99.0% spare.coil (1.2.1)
+
+- The outcome's probability is the whole tree's, however little the search listed. It takes
+  different faults to be independent.
+- A combination's probability is the product of its faults'. The N likeliest of those listed are
+  shown, and those that print alike are in C order.
+- A fault's percentage is how much of the outcome's probability would go if it never occurred. The N
+  highest are shown, except any at 0.0%, and those that print alike are in the outline's order.
+
+Figures are rounded to the nearest, with halves up. Without `--rank`, probabilities are only
+checked.
+
 ## Limits and exit codes
 
 - `-s`, `--max-size N` is the most faults in a combination, and is 3 by default.
 - `-w`, `--max-work STEPS` limits the work. The default of 10,000,000 takes up to a few seconds and
   a few hundred megabytes of memory. Steps are counted, so a report is the same on every machine.
   Printing counts too, so the limit also bounds a report's length, by default to 2 GB or so.
+  A large `--rank` can add another 1 GB to that bound.
 
 The report says `CUT SHORT` if either limit stopped the search, and gives the size up to which the
 list is whole.
 
+The outcome's probability and the percentages get an allowance of `--max-work` to themselves. If it
+runs out, the report says `CUT SHORT` in their place. examples/device.ft needs under 100,000 steps,
+but each cause that's shared between distant branches can double that.
+
 | Code | Meaning |
 |-|-|
 | 0 | The report is whole up to the chosen size, whatever it found. |
-| 1 | The notation has a mistake. The message gives its line and column. |
+| 1 | The notation has a mistake, or `--rank` lacks a probability. The message gives its line and column. |
 | 2 | An option is wrong, or the input can't be read. |
 | 3 | The work limit cut the report short. |
 | 4 | The report couldn't be written. |
@@ -133,6 +166,15 @@ given. Unless the tree is too large to expand, it goes through the combinations 
 order, and gives each heading all those of its size and no others. If the search ran out of work,
 it tells the command so. The proof stops before the words that it prints, and before the exit code.
 
+**Ranking** (src/ranking.stet and src/diagram.stet).
+
+- A fault has the probability that's written for it. An instance that gives none has its part's, and
+  otherwise it has none. A tree is only ranked if each of its faults has one.
+- The outcome's probability is worked out from a decision diagram. For any faults that occur, the
+  diagram says that the outcome does exactly when the tree says so, and no path through it asks
+  about a fault twice. The arithmetic on that diagram is only tested.
+- If the ranking has no figure for the outcome, the command is told that the work ran out.
+
 That each gate comes after its inputs, and needs one to all of them, is **checked at run time**.
 
 These are only **tested**:
@@ -145,6 +187,9 @@ These are only **tested**:
   compared with substitution and with trying every set of faults.
 - That a report says `CUT SHORT`, and the exit code agrees. At limits from no work up to enough, a
   report has to have all that it says it has.
-- That the work limit bounds a report's length, and counts the looking up of long names.
+- The ranking's figures, their rounding and their order. For random trees, these are compared with
+  adding up every set of faults in exact fractions. The program keeps 25 digits at any magnitude.
+- That ranking changes nothing else in a report, and which missing probability it names.
+- That the work limit bounds an unranked report's length, and counts the looking up of long names.
 - That the program ends, doesn't crash and gets far within its work limit. test/large.sh tries
-  200,000 faults, 1,000 levels and trees that are too large to list or expand.
+  200,000 faults, 1,000 levels and trees that are too large to list, rank or expand.
