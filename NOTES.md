@@ -1,12 +1,15 @@
 # Notes
 
 ## Open questions
-None.
+- The ticket for `--failed` says that combinations without the failed fault "are listed as they are",
+  which can break rule 3. If `f + a` and `a + b` cause the outcome and `f` has failed, `a` is listed
+  alone, and `a + b` contains it. Rule 3 is kept, so `a + b` is left out. Is that what's wanted?
 
 ## Rules that must always hold
 1. **No combination is missed.** If some faults cause the outcome, and there are no more of them than
-   the size that the report says it covered, a listed combination is among them.
-2. **Every listed combination really causes the outcome.**
+   the size that the report says it covered, a listed combination is among them. A fault that's given
+   to `--failed` isn't counted, and if it causes the outcome alone, the report says that instead.
+2. **Every listed combination really causes the outcome,** together with any failed fault.
 3. **No listed combination contains another,** and none is listed twice.
 4. **A search that was cut short never passes for a whole one.** The report names the size or work
    limit that stopped it.
@@ -17,6 +20,8 @@ None.
 8. **A missing probability is never guessed, or taken as zero.**
 9. **Ranking changes neither the combinations that are listed nor what's said of how whole that
    list is.**
+10. **The failed fault has failed wherever it's shared, and other instances of its part haven't.**
+    Every figure takes it as certain, and it's never listed, ranked or named as a common cause.
 
 ## Other rules
 - A cause that's listed twice in a gate fails both inputs, so `a` alone sets off
@@ -32,6 +37,7 @@ None.
   outline's order too. Its common causes are listed by fault, with inner gates before outer ones.
 - A fault is called a common cause at a gate that needs several inputs if the combination sets that
   gate off, and without that fault neither the gate nor two or more of its inputs would occur.
+  A failed fault occurs in both cases, and doesn't change how many inputs a gate is said to need.
   Tracing these gets an allowance of `--max-work` to itself, and the report says if that runs out.
 - The outline writes a shared event out where it first appears, and later entries point back to it.
 - A name can be used anywhere in its file, or in its part, however deep its definition is nested and
@@ -51,9 +57,17 @@ None.
 - A probability may have any number of digits, and its exponent may have a `+`. Its range is checked
   exactly, so a value that's over 1 by any amount is refused.
 - With `--rank`, a missing probability is reported where its fault is defined, or at the instance if
-  the part is just a fault. It's looked for last, so a tree that has another mistake, or is too
-  large to expand, is reported as that.
+  the part is just a fault. It's looked for last, so another mistake, a tree that's too large to
+  expand or a wrong `--failed` is reported in its place. The other faults need their probabilities
+  even if the failed one causes the outcome alone, since the outline shows them.
 - A value that's less than one part in ten billion below half-way is rounded up. A probability of
   0.9995 or more prints as `1.00e0`, like certainty.
 - The likeliest combinations are listed whatever work is left, and printing the ranking isn't
   counted as work. It mentions each listed combination and each fault at most once more.
+- `--failed` is checked once the tree is expanded. So a mistake in the notation, or a tree that's too
+  large, is reported before a wrong name, and before the option's being given twice. The same name
+  twice is refused too.
+- `--failed` only takes the name that the report prints, and not a parameter that stands for it. The
+  name may begin with `-`.
+- If the tree can be expanded, no limit hides that the failed fault causes the outcome alone. Finding
+  that out, finding its name and printing the `Already failed` line aren't counted as work.
