@@ -62,7 +62,7 @@ pub fn Diagram.new(
       and builder.nodes[no].fault == tree.events.size
     invariant every done, node in tops {
       node < builder.nodes.size
-        and builder.verdicts[node] == occurrences(tree.events[..id], scenario)[done]
+        and builder.verdicts[node] == occurrences(tree.events[..id], tree.failed, scenario)[done]
     }
 
     top = match event {
@@ -70,8 +70,8 @@ pub fn Diagram.new(
       :gate(gate) => builder.add_gate(gate, tops, edit budget)
     }
 
-    spec occurred = occurrences(tree.events[..id + 1], scenario)
-    prove occurred[..id] == occurrences(tree.events[..id], scenario)
+    spec occurred = occurrences(tree.events[..id + 1], tree.failed, scenario)
+    prove occurred[..id] == occurrences(tree.events[..id], tree.failed, scenario)
     prove builder.verdict(top) == occurred[id]
     tops.push(top)
   }

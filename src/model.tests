@@ -24,12 +24,22 @@ pub fn random_tree(seed: u32) -> Tree {
   Tree { events }
 }
 
+// Returns the tree as it is, and then with each of its faults failed in turn.
+pub fn with_each_failed(tree: Tree) -> List<Tree> {
+  var trees: List<Tree> = [tree]
+  for id, event in tree.events {
+    if event is :fault { trees.push(Tree { ..tree, failed: id }) }
+  }
+
+  trees
+}
+
 // Returns whether each event occurs.
 pub fn occurrences(tree: Tree, faults: [EventId]) -> List<Bool> {
   var occurred = List<Bool>()
   for id, event in tree.events {
     occurs = match event {
-      :fault => faults.has(id)
+      :fault => faults.has(id) or tree.failed == id
       :gate(gate) => gate.inputs.count(input => occurred[input]) >= gate.needed
     }
 
@@ -54,7 +64,8 @@ pub fn fault_sets(tree: Tree, max_size: Int = Int.max_value()) -> List<Combinati
   sets
 }
 
-// Tries every set of faults, and keeps those that cause the outcome with none to spare.
+// Tries every set of faults, and keeps those that cause the outcome with none to spare. If the
+// failed fault causes it alone, that's just the empty set.
 pub fn combinations(tree: Tree, max_size: Int = Int.max_value()) -> List<Combination> {
   fault_sets(tree, max_size).filter(set => {
     causes(tree, set) and set.all(spare => not causes(tree, set.filter(fault => fault != spare)))

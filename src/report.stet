@@ -139,6 +139,7 @@ fn Report.write_summary<E>(self, limits: Limits, print: fn(Str) fails E) {
   print("")
   covered = @findings.covered_size.with_noun("fault")
   match @findings.ending {
+    :already_caused => print("This fault alone causes the outcome.")
     :complete => print("The search is complete. Every smallest combination is listed, of any size.")
     :size_limit => {
       print("The search was CUT SHORT by the size limit of {covered}.")

@@ -8,20 +8,28 @@ import ./tree { Event, EventId, Gate, Tree, is_among, occurrences }
 
 pub type MaxSize = Int where it >= 1
 
-// Why the search ended.
-pub type Ending = complete | size_limit | work_limit
+// Why the search ended. If the failed fault causes the outcome alone, there's nothing to search
+// for.
+pub type Ending = complete | size_limit | work_limit | already_caused
 
 // `combinations` has every smallest combination of up to `covered_size` faults, and no others. If
-// the search is complete, there are no larger ones.
+// the search is complete, there are no larger ones. Each is what it takes besides the failed fault.
 pub data Findings { combinations: List<Combination>, covered_size: Size, ending: Ending }
 
 // If some faults cause the outcome, a listed combination is among them, unless there are more of
-// them than the findings say that they cover.
+// them than the findings say that they cover, or the failed fault needs none of them.
 pub spec fn misses_nothing(findings: Findings, tree: Tree, faults: [EventId]) -> Bool {
   is_covered = findings.ending is :complete or faults.size <= findings.covered_size
-  if is_covered and tree.is_caused_by(faults) {
+  if is_covered and tree.is_caused_by(faults) and findings.ending is not :already_caused {
     findings.combinations.any(listed => is_among(listed, faults))
   }
+}
+
+// The findings say that the outcome is already caused exactly when it is, which takes a failed
+// fault.
+pub spec fn knows_if_already_caused(findings: Findings, tree: Tree) -> Bool {
+  (findings.ending is :already_caused) == tree.is_caused_by([])
+    and if findings.ending is :already_caused { tree.failed is not none }
 }
 
 // Whenever all of a listed combination's faults occur, so does the outcome.
@@ -63,10 +71,16 @@ pub fn search(
   claim repeats_nothing(result, scenario)
   claim counts_each_fault_once(result)
   claim is_in_order_of_size(result)
+  claim knows_if_already_caused(result, tree)
   claim result.covered_size <= max_size
   claim if result.ending is :size_limit { result.covered_size == max_size }
 
+  // This takes no work from the budget, since expanding has paid for each gate's inputs.
   proof nothing_occurs(tree.events)
+  if tree.failed is not none and tree.already_occurred()[tree.outcome()] {
+    return Findings { combinations: [], covered_size: 0, ending: :already_caused }
+  }
+
   var findings = Findings { combinations: [], covered_size: 0, ending: :size_limit }
   while findings.ending is :size_limit and findings.covered_size < max_size {
     size = findings.covered_size + 1
@@ -93,9 +107,9 @@ fn spend_on_printing(combinations: [Combination], size: Size, widths: [Size], ed
 }
 
 fn search_up_to(tree: Tree, size: Size, edit budget: Budget, scenario: Scenario) -> Findings {
-  proved require size >= 1
+  proved require size >= 1 and not tree.is_caused_by([])
   claim if succeeds {
-    result.covered_size == size and result.ending is not :work_limit
+    result.covered_size == size and result.ending is :complete | :size_limit
   }
 
   claim if succeeds { misses_nothing(result, tree, scenario) }
@@ -110,18 +124,23 @@ fn search_up_to(tree: Tree, size: Size, edit budget: Budget, scenario: Scenario)
       and families.fault_limit() == tree.events.size
     invariant every family in causes { family != always_occurs }
     invariant every done, family in causes {
-      stands_for(families, family, occurrences(tree.events[..id], scenario)[done], size)
+      stands_for(
+        families,
+        family,
+        occurrences(tree.events[..id], tree.failed, scenario)[done],
+        size,
+      )
     }
 
     budget.spend(1)
     family = match event {
-      :fault => families.single(id)
+      :fault => if tree.failed == id { always_occurs } else { families.single(id) }
       :gate(gate) => gate_family(edit families, gate, causes, size, edit budget)
     }
 
     // One more event leaves the earlier ones as they were. Without this, the proof is slow to find.
-    spec occurred = occurrences(tree.events[..id + 1], scenario)
-    prove occurred[..id] == occurrences(tree.events[..id], scenario)
+    spec occurred = occurrences(tree.events[..id + 1], tree.failed, scenario)
+    prove occurred[..id] == occurrences(tree.events[..id], tree.failed, scenario)
 
     // The new family stands for the new event.
     prove stands_for(families, family, occurred[id], size)
@@ -235,7 +254,7 @@ spec fn matching(families: Families, inputs: [Family]) -> Int {
 }
 
 proof fn nothing_occurs(events: [Event]) {
-  claim every occurs in occurrences(events, []) { not occurs }
+  claim every occurs in occurrences(events, none, []) { not occurs }
 
   if not events.is_empty() { nothing_occurs(events[..events.size - 1]) }
 }

@@ -31,6 +31,20 @@ test "an input that's listed twice counts twice" {
   expect search_with(tree, 3).combinations == [[0]]
 }
 
+test "a failed fault is left out of its combination, and doesn't count toward its size" {
+  expect search_with(Tree { ..shared_supply(), failed: 1 }, 1).combinations == [[0], [2]]
+}
+
+test "a combination isn't listed if it contains what's left of another" {
+  tree = Tree { events: [:fault, :fault, :fault, gate(2, [0, 1, 2])], failed: 0 }
+  expect search_with(tree, 3).combinations == [[1], [2]]
+}
+
+test "a failed fault that causes the outcome alone is found with no work at all" {
+  expect search_with(Tree { ..shared_supply(), failed: 0 }, 3, each(0, 1_000))
+    == Findings { combinations: [], covered_size: 0, ending: :already_caused }
+}
+
 test "the order of a wide gate's inputs doesn't make it slow" {
   rising: List<Size> = List.filled_by(5_000, id => id)
   tree = Tree {
@@ -42,10 +56,12 @@ test "the order of a wide gate's inputs doesn't make it slow" {
 }
 
 fn expect_honest(findings: Findings, all: [Combination], max_size: MaxSize) {
+  expect (findings.ending is :already_caused) == (all == [[]])
   expect findings.combinations.sorted()
-    == all.filter(combination => combination.size <= findings.covered_size).sorted()
+    == all.filter(combination => 1 <= combination.size <= findings.covered_size).sorted()
 
   match findings.ending {
+    :already_caused => { expect findings.covered_size == 0 }
     :complete => {
       expect findings.combinations.size == all.size and findings.covered_size <= max_size
     }
@@ -70,4 +86,21 @@ test "wherever the work runs out, the sizes that it covered are whole" (seed: u3
   tree = random_tree(seed)
   all = model.combinations(tree)
   for power in 0..14 { expect_honest(search_with(tree, 9, 1 << power), all, 9) }
+}
+
+test "whichever fault has failed, the search agrees with trying every set of faults" (
+  seed: u32,
+  size: u8,
+) {
+  max_size = 1 + Int(size) % 4
+  for tree in model.with_each_failed(random_tree(seed))[1..] {
+    all = model.combinations(tree)
+    for steps in [0, 30, 100, 300, 10_000_000] {
+      expect_honest(search_with(tree, max_size, steps), all, max_size)
+    }
+
+    whole = search_with(tree, 9)
+    expect_honest(whole, all, 9)
+    expect whole.ending is :complete | :already_caused
+  }
 }

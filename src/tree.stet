@@ -9,8 +9,9 @@ pub data Gate { needed: Size, inputs: List<EventId> } where 1 <= needed <= input
 
 pub type Event = fault | gate(Gate)
 
-// Every gate comes after its inputs, and the last event is the outcome.
-pub data Tree { events: List<Event> }
+// Every gate comes after its inputs, and the last event is the outcome. `failed` is a fault that
+// has already occurred.
+pub data Tree { events: List<Event>, failed: EventId? = none }
   where events.size > 0, every id, event in events { has_inputs_before(event, id) }
 
 pub fn has_inputs_before(event: Event, id: Int) -> Bool {
@@ -22,15 +23,35 @@ pub fn has_inputs_before(event: Event, id: Int) -> Bool {
 
 pub fn Tree.outcome(self) -> EventId { @events.size - 1 }
 
-// This is what a tree means. It says whether each event occurs when just these faults do.
-pub spec fn occurrences(events: [Event], faults: [EventId]) -> [Bool] {
+// Returns whether each event has occurred through the failed fault alone.
+pub fn Tree.already_occurred(self) -> List<Bool> {
+  claim result == occurrences(@events, @failed, [])
+
+  var occurred = List<Bool>()
+  for id, event in @events {
+    invariant occurred == occurrences(@events[..id], @failed, [])
+
+    occurs = match event {
+      :fault => @failed == id
+      :gate(gate) => gate.inputs.count(input => occurred[input]) >= gate.needed
+    }
+
+    occurred.push(occurs)
+  }
+
+  occurred
+}
+
+// This is what a tree means. It says whether each event occurs when just these faults do, besides
+// the one that has failed.
+pub spec fn occurrences(events: [Event], failed: EventId?, faults: [EventId]) -> [Bool] {
   claim result.size == events.size
 
   event = events.last() else return []
   id = events.size - 1
-  earlier = occurrences(events[..id], faults)
+  earlier = occurrences(events[..id], failed, faults)
   occurs = match event {
-    :fault => faults.any(fault => fault == id)
+    :fault => failed == id or faults.any(fault => fault == id)
     :gate(gate) => gate.inputs.count(input => input < id and earlier[input]) >= gate.needed
   }
 
@@ -38,7 +59,7 @@ pub spec fn occurrences(events: [Event], faults: [EventId]) -> [Bool] {
 }
 
 pub spec fn Tree.is_caused_by(self, faults: [EventId]) -> Bool {
-  occurrences(@events, faults)[@events.size - 1]
+  occurrences(@events, @failed, faults)[@events.size - 1]
 }
 
 pub spec fn is_among(combination: [EventId], faults: [EventId]) -> Bool {
