@@ -4,16 +4,21 @@ import ./families { Combination }
 import ./tree { EventId, Gate, Tree }
 
 // The gate needs several inputs, and the combination sets it off. Without `fault`, it wouldn't
-// occur, and nor would the two or more inputs at these positions.
+// occur, and nor would the two or more inputs at these positions. The tree's failed fault occurs
+// either way.
 pub data CommonCause { fault: EventId, gate: EventId, inputs: List<Size> }
 
 type Tracer {
   tree: read Tree,
   parents: List<List<EventId>>,
   has_several_paths: List<Bool>,  // To the outcome. No other fault can be a common cause.
+
+  // How many more of each gate's inputs have to occur, after the failed fault. Zero or less means
+  // that it has set the gate off already.
+  still_needed: List<Int>,
 }
 
-// For each gate that some faults reach, this has how many of its inputs occur.
+// For each gate that some faults reach, this has how many of its inputs occur that hadn't already.
 type Effects { faults: List<EventId>, counts: Map<EventId, Size> }
 
 // Returns each combination's common causes. If the work runs out, that's just the first ones'.
@@ -50,7 +55,12 @@ fn Tracer.new(tree: Tree) -> Tracer {
     }
   }
 
-  Tracer { tree, parents, has_several_paths }
+  occurred = tree.already_occurred()
+  still_needed = tree.events.map(event => {
+    if event is :gate(gate) { gate.needed - gate.inputs.count(input => occurred[input]) } else { 0 }
+  })
+
+  Tracer { tree, parents, has_several_paths, still_needed }
 }
 
 fn Tracer.common_causes(self, combination: Combination, edit budget: Budget) -> List<CommonCause> {
@@ -65,7 +75,7 @@ fn Tracer.common_causes(self, combination: Combination, edit budget: Budget) -> 
       budget.spend(1)
       gate = @gate(id)
       left = without.count(id)
-      if gate.needed < 2 or count - left < 2 or not left < gate.needed <= count { continue }
+      if gate.needed < 2 or count - left < 2 or not left < @still_needed[id] <= count { continue }
 
       budget.spend(gate.inputs.size)
       var inputs = List<Size>()
@@ -88,7 +98,7 @@ fn Tracer.effects(self, faults: [EventId], edit budget: Budget) -> Effects {
     for parent in @parents[event] {
       edit count = counts.get_or_insert(parent, 0)
       count += 1
-      if count == @gate(parent).needed { pending.push(parent) }
+      if count == @still_needed[parent] { pending.push(parent) }
     }
   }
 
@@ -99,8 +109,8 @@ fn Effects.count(self, gate: EventId) -> Size { @counts.get(gate) else 0 }
 
 fn Tracer.occurs(self, id: EventId, effects: Effects) -> Bool {
   match @tree.events[id] {
-    :fault => effects.faults.has(id)
-    :gate(gate) => effects.count(id) >= gate.needed
+    :fault => effects.faults.has(id) or @tree.failed == id
+    :gate(_) => effects.count(id) >= @still_needed[id]
   }
 }
 

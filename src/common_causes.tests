@@ -1,4 +1,5 @@
 import ./model { gate, random_tree }
+import ./tree { Event }
 
 fn trace_all(tree: Tree, combinations: [Combination]) -> List<List<CommonCause>> {
   var budget = Budget { steps: 10_000_000 }
@@ -29,4 +30,28 @@ test "tracing agrees with working out every event, as far as its work lasts" (
   var budget = Budget { steps }
   partial = trace(tree, combinations, _ => 0, edit budget)
   expect partial == expected[..partial.size]
+}
+
+test "a shared fault is a common cause only where the failed one hasn't done its part already" {
+  // Fault 0 is behind all three voters, and fault 1 is behind the first.
+  events: List<Event> = [:fault, :fault, gate(1, [0, 1]), gate(1, [0]), gate(1, [0])]
+  three = Tree { events: events + [gate(each(2, 3), [2, 3, 4])], failed: 1 }
+  expect trace_all(three, [[0]]) == [[CommonCause { fault: 0, gate: 5, inputs: [1, 2] }]]
+  expect trace_all(Tree { events: events + [gate(2, [2, 3])], failed: 1 }, [[0]]) == [[]]
+}
+
+test "whichever fault has failed, tracing agrees with working out every event" (seed: u32) {
+  for tree in model.with_each_failed(random_tree(seed))[1..] {
+    combinations = model.combinations(tree)
+    expect trace_all(tree, combinations)
+      == combinations.map(combination => model.common_causes(tree, combination))
+  }
+}
+
+test "a widely shared failed fault isn't followed again for each combination" {
+  wide = gate(2, List.filled(10_000, Size(0)) + [1])
+  tree = Tree { events: [:fault, :fault, wide, gate(3, [1, 1, 2])], failed: 0 }
+  var budget = Budget { steps: 100 }
+  expect trace(tree, [[1]], _ => 0, edit budget)
+    == [[CommonCause { fault: 1, gate: 3, inputs: [0, 1] }]]
 }
