@@ -66,7 +66,7 @@ pub fn Diagram.new(
     }
 
     top = match event {
-      :fault => builder.join(id, no, yes, edit budget)
+      :fault => if tree.failed == id { yes } else { builder.join(id, no, yes, edit budget) }
       :gate(gate) => builder.add_gate(gate, tops, edit budget)
     }
 

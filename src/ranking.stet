@@ -23,18 +23,21 @@ pub data Importance { fault: EventId, thousandths: Int }
 
 pub spec fn has_all_probabilities(expansion: Expansion) -> Bool {
   every id, event in expansion.tree.events {
-    if event is :fault {
+    if event is :fault and expansion.tree.failed != id {
       expansion.labels.get(id) is some(label) and label.probability is not none
     }
   }
 }
 
-// Refuses the first fault that has no probability. Faults' ids are in the outline's order.
+// Refuses the first fault that has no probability, though the failed one needs none. Faults' ids
+// are in the outline's order.
 pub fn check_probabilities(expansion: Expansion) {
   claim succeeds == has_all_probabilities(expansion)
 
   for id, event in expansion.tree.events {
-    if event is :fault and expansion.labels[id].probability is none {
+    if event is :fault
+        and expansion.tree.failed != id
+        and expansion.labels[id].probability is none {
       name = expansion.fault_name(id)
       fail Mistake {
         at: expansion.offsets[id],

@@ -7,6 +7,8 @@ import ./tree { EventId, Tree }
 // `avoidable` has, by event, how much of `outcome` would go if that fault never occurred.
 pub data Risk { outcome: Probability, avoidable: List<Probability> }
 
+// The tree's failed fault is certain, so its probability isn't asked for, and none of it is
+// avoidable.
 pub fn assess(tree: Tree, probability_of: fn(EventId) -> Probability, edit budget: Budget) -> Risk {
   diagram = Diagram(tree, edit budget)
 

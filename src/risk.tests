@@ -31,3 +31,18 @@ test "many tiny faults add up, though one minus each is one to 25 digits" {
   expect "{risk.outcome.figure()}" == "2.00e-27"
   expect all.all(fault => risk.avoidable[fault].thousandths_of(risk.outcome) == 1)
 }
+
+test "with a failed fault, the figures are those for a probability of one" (seed: u32, which: u8) {
+  tree = random_tree(seed)
+  faults = model.fault_sets(tree, 1)[1..].map(set => set[0])
+  failed = faults[Int(which) % faults.size]
+  var probabilities = exact.random_probabilities(tree, seed)
+  risk = assess_written(Tree { ..tree, failed }, probabilities.map(number => number.written()))
+
+  probabilities[failed] = exact.product([])
+  expect "{risk.outcome.figure()}" == exact.outcome(tree, probabilities).printed()
+  for id in faults {
+    expected = if id == failed { 0 } else { exact.share(tree, probabilities, id) }
+    expect risk.avoidable[id].thousandths_of(risk.outcome) == expected
+  }
+}
