@@ -40,6 +40,18 @@ pub fn Expansion.fault_name(self, fault: EventId) -> Str {
   @labels[fault].name else panic("a fault has a name")
 }
 
+// Marks the fault that has this full name as failed. Returns false if the tree has no such fault.
+pub fn Expansion.mark_failed(edit self, name: Str) -> Bool {
+  for id, label in @labels {
+    if @tree.events[id] is :fault and label.name == name {
+      @tree.failed = id
+      return true
+    }
+  }
+
+  false
+}
+
 type InstanceId = Size
 
 // One copy of a definition: the only one, or the one in an instance. Each site has one event.

@@ -1,4 +1,4 @@
-// faulttree [FILE] [--max-size N] [--max-work STEPS] [--rank N]
+// faulttree [FILE] [--max-size N] [--max-work STEPS] [--rank N] [--failed NAME]
 import cli
 import io
 import scan
@@ -16,22 +16,25 @@ data Options {
   max_size: MaxSize = 3,        // the most faults in a combination
   max_work: Size = 10_000_000,  // how many steps of work to allow
   rank: ranking.Count?,         // show probabilities, and the top N combinations and faults
+  failed: List<cli.AnyText>,    // show what's left once this one fault has happened
 }
 
 Options is cli.Cli {
   file as "FILE",
   max_size as "-s --max-size N",
   max_work as "-w --max-work STEPS",
-  rank as "-r --rank N"
+  rank as "-r --rank N",
+  failed as "-f --failed NAME"
 }
 
 // A size limit is the user's own choice of question, so reaching it isn't a failure.
-table Exit    | code: u8 {
-  done        | 0
-  mistake     | 1
-  unreadable  | 2
-  out_of_work | 3
-  output_lost | 4
+table Exit     | code: u8 {
+  done         | 0
+  mistake      | 1
+  unreadable   | 2
+  wrong_option | 2
+  out_of_work  | 3
+  output_lost  | 4
 }
 
 const byte_order_mark = "\u{feff}"
@@ -42,6 +45,7 @@ fn analyze(text: Str, options: Options) -> Exit {
     max_size: options.max_size,
     max_work: options.max_work,
     rank: options.rank,
+    failed: options.failed.map(name => name.text()),
   }
 
   var exit = Exit.done
@@ -72,6 +76,7 @@ fn main() -> u8 {
         position = scan.position(text, mistake.at)
         complain(:mistake, "{source}:{position.line}:{position.column}: {mistake.message}")
       }
+      report.WrongOption(wrong) => complain(:wrong_option, wrong.message)
       io.Error(e) => complain(:output_lost, "the report is incomplete: {e.text()}")
     }
   }

@@ -12,8 +12,16 @@ import ./search {
   repeats_nothing,
 }
 
-// With no `rank`, the report says nothing about probabilities.
-pub data Limits { max_size: MaxSize, max_work: Size, rank: ranking.Count? = none }
+// With no `rank`, the report says nothing about probabilities. `failed` has each name that was
+// given to --failed, since a second one is only refused after any mistake in the document.
+pub data Limits {
+  max_size: MaxSize,
+  max_work: Size,
+  rank: ranking.Count? = none,
+  failed: List<Text> = [],
+}
+
+pub data WrongOption { message: Text }
 
 // `traced` has the common causes of each combination, or of the first ones if that work ran out.
 type Report {
@@ -33,7 +41,7 @@ type Report {
 pub type Work = enough | ran_out
 
 // Analyzes the document, and passes each line of its report to `print`. If the document has a
-// mistake, it fails before it prints anything.
+// mistake or an option is wrong, it fails before it prints anything.
 pub fn write<E>(
   document: Document,
   limits: Limits,
@@ -65,12 +73,13 @@ pub fn write<E>(
   }
 
   var budget = Budget { steps: limits.max_work }
-  (expanded, outline, widths) = lay_out(document, edit budget) catch OutOfWork(_) {
+  var (expanded, outline, widths) = lay_out(document, edit budget) catch OutOfWork(_) {
     print(work_limit_line(limits))
     print("The tree is too large to expand, so nothing was searched. Raise --max-work.")
     return :ran_out
   }
 
+  apply_failed(edit expanded, limits.failed)
   if limits.rank is not none { ranking.check_probabilities(expanded) }
   findings = search.search(expanded.tree, widths, limits.max_size, edit budget, scenario)
 
@@ -85,14 +94,17 @@ pub fn write<E>(
 
   // So has ranking, which therefore can't change what the search finds, or be stopped by it.
   budget = Budget { steps: limits.max_work }
-  ranked =
+  ranked = if findings.ending is :already_caused {
+    none
+  } else {
     limits.rank.map(count => ranking.rank(expanded, findings.combinations, count, edit budget))
+  }
 
   report = Report { expansion: expanded, findings, traced, ranked, outline, scenario }
   report.write_summary(limits, print)
   report.write_ranking(print)
   report.write_combinations(print)
-  report.write_outline(print)
+  report.write_outline(limits, print)
   if report.findings.ending is :work_limit
       or not report.is_fully_traced()
       or report.is_ranking_cut_short() {
@@ -120,6 +132,19 @@ fn lay_out(document: Document, edit budget: Budget) -> (Expansion, Outline, List
   (expanded, outline, widths)
 }
 
+fn apply_failed(edit expanded: Expansion, names: [Text]) {
+  if names.size > 1 {
+    fail WrongOption { message: "--failed can only be given once" }
+  }
+
+  name = names.first() else return
+  if not expanded.mark_failed(name) {
+    fail WrongOption {
+      message: "--failed needs the full name of a fault in the tree, and `{name}` isn't one",
+    }
+  }
+}
+
 fn Report.is_fully_traced(self) -> Bool { @traced.size == @findings.combinations.size }
 
 fn Report.is_ranking_cut_short(self) -> Bool {
@@ -131,6 +156,10 @@ fn Report.write_summary<E>(self, limits: Limits, print: fn(Str) fails E) {
   fault_count = tree.events.count(event => event is :fault)
   gate_count = tree.events.size - fault_count
   print("Outcome: {title(@expansion.labels[tree.outcome()])}")
+  if tree.failed is some(fault) {
+    print("Already failed: {title(@expansion.labels[fault])} ({@outline.number(fault)})")
+  }
+
   print("The tree has {fault_count.with_noun("fault")} and {gate_count.with_noun("gate")}.")
   if not @expansion.unused.is_empty() {
     print("Defined, but not in the tree: {@expansion.unused.join(", ")}")
@@ -255,15 +284,15 @@ fn common_cause_text(expanded: Expansion, outline: Outline, cause: CommonCause) 
   "Common cause: {fault} is behind {inputs.join(", ")} and {last}, which gate {gate} counts as separate."
 }
 
-fn Report.write_outline<E>(self, print: fn(Str) fails E) {
+fn Report.write_outline<E>(self, limits: Limits, print: fn(Str) fails E) {
   print("")
   print("Outline")
   for entry in @outline.entries {
-    print("{"  ".repeat(entry.level + 1)}{entry.number} {@entry_text(entry)}")
+    print("{"  ".repeat(entry.level + 1)}{entry.number} {@entry_text(entry, limits)}")
   }
 }
 
-fn Report.entry_text(self, entry: Entry) -> Text {
+fn Report.entry_text(self, entry: Entry, limits: Limits) -> Text {
   label = @expansion.labels[entry.event]
   var notes = List<Text>()
   if entry.is_repeat {
@@ -277,7 +306,9 @@ fn Report.entry_text(self, entry: Entry) -> Text {
       some(:at_least(count)) => "AT LEAST {count} of"
     })
 
-    if @ranked is not none and label.probability is some(probability) {
+    if @expansion.tree.failed == entry.event {
+      notes.push("FAILED")
+    } else if limits.rank is not none and label.probability is some(probability) {
       notes.push("{probability.figure()}")
     }
 
