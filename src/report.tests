@@ -1,13 +1,18 @@
-import ./documents { Cause, random_document }
+import ./documents { Cause, Sample, random_document }
 import ./exact { Exact }
 import ./model
 import ./notation { Mistake }
 import ./parser
 import ./tree { Event, EventId, Tree }
 
-fn report_lines(text: Str, max_size: MaxSize, rank: ranking.Count? = none) -> List<Text> {
+fn report_lines(
+  text: Str,
+  max_size: MaxSize,
+  rank: ranking.Count? = none,
+  failed: [Text] = [],
+) -> List<Text> {
   var lines = List<Text>()
-  limits = Limits { max_size, max_work: 1_000_000, rank }
+  limits = Limits { max_size, max_work: 1_000_000, rank, failed }
   work = write(parser.parse(text), limits, line => lines.push(line))
   expect work == :enough
   lines
@@ -106,6 +111,7 @@ type ModelReport {
   numbers: List<Text> = [],
   first_lines: List<Size> = [],
   outline: List<Text> = ["Outline"],
+  failed: Text? = none,
 }
 
 fn ModelReport.add(edit self, cause: Cause, number: Str) -> EventId {
@@ -125,7 +131,7 @@ fn ModelReport.add(edit self, cause: Cause, number: Str) -> EventId {
 
   instance = if label.part is some(part) { "instance of {part}, " } else { "" }
   kind = match label.rule {
-    none => "fault"
+    none => if label.name == @failed { "fault, FAILED" } else { "fault" }
     some(:all_of) => "ALL of"
     some(:any_of) => "ANY of"
     some(:at_least(_)) => "AT LEAST {cause.needed} of"
@@ -144,9 +150,14 @@ fn ModelReport.add(edit self, cause: Cause, number: Str) -> EventId {
   @events.size - 1
 }
 
+fn ModelReport.tree(self) -> Tree {
+  name = @failed else return Tree { events: @events }
+  Tree { events: @events, failed: @names.find(name) }
+}
+
 // Returns a section for each size up to `max_size`.
 fn ModelReport.sections(self, max_size: Int) -> List<List<Text>> {
-  tree = Tree { events: @events }
+  tree = @tree()
   all = model.combinations(tree, max_size).sorted()
   var sections = List<List<Text>>(), listed = 0
   for size in 1..=max_size {
@@ -183,17 +194,22 @@ fn ModelReport.explain(self, cause: CommonCause) -> Text {
   "{text}, which gate {gate} counts as separate."
 }
 
-test "a random document's report is the one that's worked out by substitution" (seed: u32) {
-  document = random_document(seed)
-  var expected = ModelReport {}
+fn expect_model_report(document: Sample, failed: [Text]) {
+  var expected = ModelReport { failed: failed.first() }
   outcome = expected.add(document.outcome, "1")
   faults = expected.events.count(event => event is :fault)
   gates = expected.events.size - faults
 
   max_size = if faults <= 12 { 4 } else { 2 }  // The model tries every set of this many.
-  lines = report_lines(document.text, max_size)
+  lines = report_lines(document.text, max_size, failed: failed)
   sections = lines.split_where(line => line.is_empty()).map(section => copy section)
-  (summary, ending) = (sections[0], sections[1])
+  var summary = copy sections[0]
+  ending = sections[1]
+  if expected.tree().failed is some(fault) {
+    expect summary.remove(1)
+      == "Already failed: {expected.titles[fault]} ({expected.numbers[fault]})"
+  }
+
   expect summary[..2] == [
     "Outcome: {expected.titles[outcome]}",
     "The tree has {faults.with_noun("fault")} and {gates.with_noun("gate")}.",
@@ -206,6 +222,12 @@ test "a random document's report is the one that's worked out by substitution" (
 
   expect unused.sorted() == document.unused.sorted()
 
+  if model.causes(expected.tree(), []) {
+    expect ending == ["This fault alone causes the outcome."]
+      and sections[2..] == [expected.outline]
+    return
+  }
+
   // A complete search stops at some size after which there's nothing.
   by_size = expected.sections(max_size)
   covered = if ending[0].starts_with("The search is complete") {
@@ -216,6 +238,21 @@ test "a random document's report is the one that's worked out by substitution" (
 
   expect sections[2..] == by_size[..covered] + [expected.outline]
   expect by_size[covered..].all(section => section[0].ends_with(": none"))
+}
+
+test "a random document's report is the one that's worked out by substitution" (seed: u32) {
+  expect_model_report(random_document(seed), [])
+}
+
+fn fault_names(cause: Cause) -> List<Text> {
+  if cause.inputs.is_empty() { return [cause.label.name else panic("faults have names")] }
+  cause.inputs.flat_map(input => fault_names(input))
+}
+
+test "so is its report with any one of its faults failed" (seed: u32, which: u16) {
+  document = random_document(seed)
+  names = fault_names(document.outcome)
+  expect_model_report(document, [names[Int(which) % names.size]])
 }
 
 // Returns the number that follows these words in a report.
@@ -259,17 +296,17 @@ fn listing(lines: [Text]) -> List<Text> {
 }
 
 // Tries limits from none at all up to enough, and then closes in on the least that's enough.
-fn expect_honest_at_any_limit(text: Str, max_size: MaxSize) {
+fn expect_honest_at_any_limit(text: Str, max_size: MaxSize, failed: [Text] = []) {
   document = parser.parse(text)
-  whole = report_lines(text, max_size)
+  whole = report_lines(text, max_size, failed: failed)
   var low = 0, high = 0
-  while expect_honest(document, Limits { max_size, max_work: high }, whole) == :ran_out {
+  while expect_honest(document, Limits { max_size, max_work: high, failed }, whole) == :ran_out {
     (low, high) = (high, high + 20 + high / 4)
   }
 
   while high - low > 1 {
     middle = (low + high) / 2
-    match expect_honest(document, Limits { max_size, max_work: middle }, whole) {
+    match expect_honest(document, Limits { max_size, max_work: middle, failed }, whole) {
       :ran_out => low = middle
       :enough => high = middle
     }
@@ -278,6 +315,17 @@ fn expect_honest_at_any_limit(text: Str, max_size: MaxSize) {
 
 test "wherever the work runs out, a report has all that it says it has" (seed: u32) {
   expect_honest_at_any_limit(notation_for(model.random_tree(seed)), 6)
+}
+
+// Picks one of the faults that lead to the outcome.
+fn some_fault(tree: Tree, which: u8) -> EventId {
+  faults = report_lines(notation_for(tree), 1).filter_map(line => fault_entry(line)?.1)
+  faults[Int(which) % faults.size]
+}
+
+test "with a failed fault too, a report has all that it says it has" (seed: u32, which: u8) {
+  tree = model.random_tree(seed)
+  expect_honest_at_any_limit(notation_for(tree), 6, ["e{some_fault(tree, which)}"])
 }
 
 test "a report says where tracing stopped, however its search ended" {
@@ -404,6 +452,7 @@ fn model_blocks(tree: Tree, probabilities: [Exact], plain: [Text], count: Int) -
 
   var important = List<(Int, Int, Text)>()
   for index, line in plain {
+    if line.contains("FAILED") { continue }
     (number, fault) = fault_entry(line) else continue
     share = exact.share(tree, probabilities, fault)
     text = "  {(F64(share) / 10.0).to_fixed(1)}% e{fault} ({number})"
@@ -439,8 +488,9 @@ fn with_ranking(plain: [Text], blocks: List<Text>, probabilities: [Exact]) -> Li
     if line.is_empty() { blanks += 1 }
     if line.is_empty() and blanks == 2 { lines.extend(blocks) }
     lines.push(match fault_entry(line) {
-      some((_, fault)) => line.replace("[fault", "[fault, {probabilities[fault].printed()}")
-      none => line
+      some((_, fault)) if not line.contains("FAILED") =>
+        line.replace("[fault", "[fault, {probabilities[fault].printed()}")
+      else => line
     })
   }
 
@@ -473,6 +523,24 @@ test "at any limits, ranking adds the exact figures to a report, and changes not
     expect lines == with_ranking(plain, blocks.flat_map(rows => rows), probabilities)
     expect work == if is_cut_short { :ran_out } else { plain_work }
   }
+}
+
+test "ranking takes a failed fault as certain, whatever is written for it" (seed: u32, which: u8) {
+  tree = model.random_tree(seed)
+  fault = some_fault(tree, which)
+  var probabilities = exact.random_probabilities(tree, seed)
+  text = notation_for(tree, probabilities)
+  plain = report_lines(text, 3, failed: ["e{fault}"])
+
+  probabilities[fault] = exact.product([])
+  blocks = if model.causes(tree, [fault]) {
+    List<List<Text>>()
+  } else {
+    model_blocks(tree, probabilities, plain, 9)
+  }
+
+  expect report_lines(text, 3, rank: 9, failed: ["e{fault}"])
+    == with_ranking(plain, blocks.flat_map(rows => rows), probabilities)
 }
 
 test "no fault matters if the outcome is certain without it" {

@@ -3,7 +3,7 @@
 set -eu
 
 # Runs the program on the file `in`, and checks its exit code and a line of its report. A third
-# argument is an option to give it.
+# argument has options to give it.
 expect_report() {
   code=0
   timeout 60 "$PROGRAM" in ${3-} > out || code=$?
@@ -81,3 +81,18 @@ expect_report 3 'Probability of the outcome: 4.00e-1' --rank=5
   seq 60 | sed 's/.*/all { f&, g& = fault @ 0.1 }/'; echo '}'
 } > in
 expect_report 3 "The outcome's probability was CUT SHORT by the work limit" --rank=5
+
+# Of 200,000 faults, the last has failed.
+{ echo 'outcome top = any {'; faults 200000; echo '}'; } > in
+expect_report 0 'This fault alone causes the outcome.' '-f f200000'
+
+{ echo 'outcome top = at least 2 {'; rated_faults 200000 1e-5; echo '}'; } > in
+expect_report 0 'Single faults: 199,999' '-f f200000 -s 1'
+expect_report 0 'Probability of the outcome: 8.65e-1' '-f f100000 -s 1 -r 5'
+
+# The failed fault is shared by 50,000 hazards, each of which has a common cause to trace.
+{
+  echo 'test = fault outcome top = any {'
+  seq 50000 | sed 's/.*/all { test, f& = fault, f& }/'; echo '}'
+} > in
+expect_report 0 'Common cause: f50000 is behind 1.50000.2 and 1.50000.3' '-f test'
