@@ -40,8 +40,20 @@ pub fn Expansion.fault_name(self, fault: EventId) -> Str {
   @labels[fault].name else panic("a fault has a name")
 }
 
+pub spec fn Expansion.is_fault_named(self, id: Int, name: Str) -> Bool {
+  @tree.events.get(id) is some(:fault) and @labels.get(id) is some(label) and label.name == name
+}
+
 // Marks the fault that has this full name as failed. Returns false if the tree has no such fault.
 pub fn Expansion.mark_failed(edit self, name: Str) -> Bool {
+  claim @tree.events == old @tree.events and @labels == old @labels and @places == old @places
+  claim if result {
+    @tree.failed is some(id) and @is_fault_named(id, name)
+  } else {
+    @tree.failed == old @tree.failed
+      and every id in 0..@labels.size { not @is_fault_named(id, name) }
+  }
+
   for id, label in @labels {
     if @tree.events[id] is :fault and label.name == name {
       @tree.failed = id
@@ -108,6 +120,7 @@ type Expander {
 pub fn expand(document: Document, edit budget: Budget) -> Expansion {
   claim if succeeds { has_clear_names(document) }
   claim if succeeds { is_tree_of(document, result.tree.events, result.places) }
+  claim if succeeds { result.tree.failed is none }
   claim if succeeds {
     result.labels.size == result.places.size
       and every id, label in result.labels { is_name_of(document, result.places[id], label.name) }

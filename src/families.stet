@@ -138,7 +138,7 @@ pub fn Families.both(
   proved require @has(a) and @has(b)
   claim @extends(old self)
   claim if succeeds { @has(result) and @largest_match(result) <= max_size }
-  claim if succeeds and result == always_occurs { a == always_occurs }
+  claim if succeeds and result == always_occurs { a == always_occurs and b == always_occurs }
   claim if succeeds and @match_count(result) > 0 { @match_count(a) > 0 and @match_count(b) > 0 }
   claim if succeeds and @match_count(a) > 0 and @match_count(b) > 0 {
     @match_count(result) > 0 or (@has_dropped and @scenario.size > max_size)

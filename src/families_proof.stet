@@ -117,8 +117,8 @@ spec fn is_answer(
     :either(one, other) => (found.count > 0) == (a.count > 0 or b.count > 0)
       and found.largest <= max(a.largest, b.largest)
       and (if answer == always_occurs { one == always_occurs or other == always_occurs })
-    :both(one, _, max_size) => found.largest <= max_size
-      and (if answer == always_occurs { one == always_occurs })
+    :both(one, other, max_size) => found.largest <= max_size
+      and (if answer == always_occurs { one == always_occurs and other == always_occurs })
       and (if found.count > 0 { a.count > 0 and b.count > 0 })
       and (if a.count > 0 and b.count > 0 and found.count == 0 {
         has_dropped and faults_from(scenario, first) > max_size

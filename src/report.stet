@@ -8,8 +8,8 @@ import ./notation { Document }
 import ./outline { Entry, Outline }
 import ./ranking { Ranking }
 import ./search {
-  Findings, MaxSize, counts_each_fault_once, invents_nothing, is_in_order_of_size, misses_nothing,
-  repeats_nothing,
+  Findings, MaxSize, counts_each_fault_once, invents_nothing, is_in_order_of_size,
+  knows_if_already_caused, misses_nothing, repeats_nothing,
 }
 
 // With no `rank`, the report says nothing about probabilities. `failed` has each name that was
@@ -37,6 +37,7 @@ type Report {
   claim invents_nothing(@findings, @expansion.tree, @scenario)
   claim repeats_nothing(@findings, @scenario)
   claim counts_each_fault_once(@findings) and is_in_order_of_size(@findings)
+  claim knows_if_already_caused(@findings, @expansion.tree)
 
 pub type Work = enough | ran_out
 
@@ -60,6 +61,11 @@ pub fn write<E>(
       and if report.findings.ending is :size_limit {
         report.findings.covered_size == limits.max_size
       }
+  }
+
+  // The fault that has failed in it is the one that was named, and otherwise none has.
+  claim before Report.write_combinations(report, _) {
+    has_failed_as_named(report.expansion, limits.failed)
   }
 
   // The caller is told whenever the search ran out of work.
@@ -118,6 +124,7 @@ pub fn write<E>(
 // wherever it's mentioned. Expanding pays for the first mention, and this for the outline's others.
 fn lay_out(document: Document, edit budget: Budget) -> (Expansion, Outline, List<Size>) {
   claim if succeeds { is_tree_of(document, result.0.tree.events, result.0.places) }
+  claim if succeeds { result.0.tree.failed is none }
 
   expanded = expansion.expand(document, edit budget)
   outline = Outline(expanded.tree)
@@ -130,6 +137,11 @@ fn lay_out(document: Document, edit budget: Budget) -> (Expansion, Outline, List
   }
 
   (expanded, outline, widths)
+}
+
+spec fn has_failed_as_named(expanded: Expansion, names: [Text]) -> Bool {
+  fault = expanded.tree.failed else return names.is_empty()
+  names.size == 1 and expanded.is_fault_named(fault, names[0])
 }
 
 fn apply_failed(edit expanded: Expansion, names: [Text]) {

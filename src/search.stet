@@ -122,7 +122,10 @@ fn search_up_to(tree: Tree, size: Size, edit budget: Budget, scenario: Scenario)
     invariant causes.size == id
       and families.scenario == scenario
       and families.fault_limit() == tree.events.size
-    invariant every family in causes { family != always_occurs }
+    invariant every done, family in causes {
+      if family == always_occurs { occurrences(tree.events[..id], tree.failed, [])[done] }
+    }
+
     invariant every done, family in causes {
       stands_for(
         families,
@@ -144,6 +147,11 @@ fn search_up_to(tree: Tree, size: Size, edit budget: Budget, scenario: Scenario)
 
     // The new family stands for the new event.
     prove stands_for(families, family, occurred[id], size)
+
+    // Only what the failed fault causes alone gets the empty combination.
+    spec already = occurrences(tree.events[..id + 1], tree.failed, [])
+    prove already[..id] == occurrences(tree.events[..id], tree.failed, [])
+    prove if family == always_occurs { already[id] }
     causes.push(family)
   }
 
@@ -165,11 +173,14 @@ fn gate_family(
 ) -> Family {
   proved require size >= 1 and every input in gate.inputs { input < causes.size }
   proved require every family in causes {
-    families.has(family) and families.largest_match(family) <= size and family != always_occurs
+    families.has(family) and families.largest_match(family) <= size
   }
 
   claim families.extends(old families)
-  claim if succeeds { result != always_occurs }
+  claim if succeeds and result == always_occurs {
+    gate.inputs.count(input => causes[input] == always_occurs) >= gate.needed
+  }
+
   claim if succeeds {
     stands_for(
       families,
@@ -191,7 +202,10 @@ fn gate_family(
     invariant families.extends(old families)
       and at_least.size == gate.needed + 1
       and at_least[0] == always_occurs
-    invariant every count in 1..at_least.size { at_least[count] != always_occurs }
+    invariant every count, family in at_least {
+      if family == always_occurs { already_occurring(inputs[remaining..]) >= count }
+    }
+
     invariant every count in max(gate.needed - remaining, 0)..at_least.size {
       stands_for(
         families,
@@ -208,7 +222,13 @@ fn gate_family(
       invariant families.extends(old families)
         and at_least.size == gate.needed + 1
         and at_least[0] == always_occurs
-      invariant every other in 1..at_least.size { at_least[other] != always_occurs }
+      invariant every other, family in at_least {
+        if family == always_occurs {
+          already_occurring(inputs[if other < count { remaining + 1 } else { remaining }..])
+            >= other
+        }
+      }
+
       invariant every lower in max(gate.needed - remaining - 1, 0)..count {
         stands_for(
           families,
@@ -252,6 +272,8 @@ spec fn stands_for(families: Families, family: Family, occurs: Bool, size: Int) 
 spec fn matching(families: Families, inputs: [Family]) -> Int {
   inputs.count(input => families.match_count(input) > 0)
 }
+
+spec fn already_occurring(inputs: [Family]) -> Int { inputs.count(input => input == always_occurs) }
 
 proof fn nothing_occurs(events: [Event]) {
   claim every occurs in occurrences(events, none, []) { not occurs }
