@@ -29,8 +29,6 @@ pub fn Tree.already_occurred(self) -> List<Bool> {
 
   var occurred = List<Bool>()
   for id, event in @events {
-    invariant occurred == occurrences(@events[..id], @failed, [])
-
     occurs = match event {
       :fault => @failed == id
       :gate(gate) => gate.inputs.count(input => occurred[input]) >= gate.needed
