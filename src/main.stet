@@ -61,8 +61,17 @@ fn complain(exit: Exit, message: Str) -> u8 {
   io.report(exit.code, "faulttree: {system.unquoted_line(message)}")
 }
 
+// cli says that any List can be repeated, but `failed` is only one so that a repeat can be refused.
+fn print_help(lines: [LogLine]) -> u8 {
+  for line in lines { Console.print("{line}".trim_suffix(" (can be repeated)")) }
+  Exit.done.code
+}
+
 fn main() -> u8 {
-  options = cli.read<Options>("faulttree") catch e { return cli.report(e) }
+  options = cli.read<Options>("faulttree", prints_help: false) catch e {
+    return if e.reason is :help { print_help(e.help) } else { cli.report(e) }
+  }
+
   source = options.file?.text() else "standard input"
   bytes = io.reader_or_stdin(options.file?.path()).read_all() catch e {
     return complain(:unreadable, "{e}")

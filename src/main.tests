@@ -757,3 +757,12 @@ test "the failed fault may be the outcome, and its name may begin with a dash" w
     expect run_command("-f -rail", input: "outcome -rail = fault").exit_code == 0
   })
 }
+
+test "the help doesn't offer to repeat --failed, and other options still may be" with scenarios {
+  with_tool(() => {
+    help = run_command("--help")
+    expect help.exit_code == 0 and help.stdout.starts_with("usage: faulttree ")
+    expect help.stdout.contains("--failed NAME") and not help.stdout.contains("repeat")
+    expect run_command("alarm.ft -s 2 -s 1") == run_command("alarm.ft -s 1")
+  })
+}
