@@ -9,6 +9,7 @@ is, and which faults matter most.
     out/faulttree examples/pump.ft
     out/faulttree examples/pump.ft --max-size 4
     out/faulttree examples/device.ft --max-size 2 --rank 8
+    out/faulttree examples/pump.ft --failed primary.watchdog
 
 With no file, it reads standard input. Given this:
 
@@ -76,9 +77,9 @@ instead, as in `left = new sensor "Left" @ 0.01`.
 
 ## Ranking
 
-With `-r N` or `--rank N`, every fault in the tree needs a probability. The outline shows them, and
-the report gains three blocks. These are for the alarm above, with `@ 0.01` on the coil and `@ 1e-6`
-on the supply, and `--rank 2`:
+With `-r N` or `--rank N`, every fault in the tree needs a probability, unless it has already
+failed. The outline shows them, and the report gains three blocks. These are for the alarm above,
+with `@ 0.01` on the coil and `@ 1e-6` on the supply, and `--rank 2`:
 
     Probability of the outcome: 1.01e-4
 
@@ -100,6 +101,31 @@ on the supply, and `--rank 2`:
 Figures are rounded to the nearest, with halves up. Without `--rank`, probabilities are only
 checked.
 
+## Once a fault has happened
+
+`-f NAME` or `--failed NAME` shows what it would take to cause the outcome once one fault has
+already happened. NAME is a fault of the tree, by the full name that the report prints. For the
+alarm above, `--failed main.coil` gives:
+
+    Outcome: silent: No alarm sounds
+    Already failed: main.coil: Open coil (1.1.1)
+    The tree has 3 faults and 3 gates.
+
+    The search is complete. Every smallest combination is listed, of any size.
+
+    Single faults: 2
+      C1 supply: The 5 V rail fails (1.1.2)
+      C2 spare.coil: Open coil (1.2.1)
+
+- Combinations are listed without the failed fault, and the size limit doesn't count it. One that
+  now contains another is left out.
+- Common causes are traced given that it has occurred. So `supply` is no longer one above, since the
+  main alarm is silent anyway.
+- The outline marks it, as in `[fault, FAILED]`.
+- With `--rank`, every figure takes it as certain. It needs no probability, and isn't ranked.
+- If it's enough by itself, the report says `This fault alone causes the outcome.`, and goes straight
+  on to the outline. The exit code is 0.
+
 ## Limits and exit codes
 
 - `-s`, `--max-size N` is the most faults in a combination, and is 3 by default.
@@ -119,7 +145,7 @@ but each cause that's shared between distant branches can double that.
 |-|-|
 | 0 | The report is whole up to the chosen size, whatever it found. |
 | 1 | The notation has a mistake, or `--rank` lacks a probability. The message gives its line and column. |
-| 2 | An option is wrong, or the input can't be read. |
+| 2 | An option is wrong, or the input can't be read. That includes a `--failed` that's given twice, or isn't a fault of the tree. |
 | 3 | The work limit cut the report short. |
 | 4 | The report couldn't be written. |
 | 141 | The report's reader went away, as after `\| head`. |
@@ -151,28 +177,34 @@ accepted.
 - An event is labeled with the names of the instances that it's in and then its own, as in
   `primary.cpu`, unless it's a gate with no name.
 
-**The search** (src/search.stet). These also hold of the list that the report prints from.
+**The search** (src/search.stet). These also hold of the list that the report prints from. With
+`--failed`, "cause" means together with the failed fault.
 
 - If some faults cause the outcome, and there are no more of them than the size that was covered, a
   listed combination is among them. If the search is called complete, that holds for any number.
+  The one exception is when the failed fault causes the outcome alone, and the search says so
+  exactly when it does.
 - Every listed combination causes the outcome, and is no larger than the size that was covered.
 - No listed combination contains another, and none is listed twice.
 - No combination is empty or has the same fault twice, and they're in order of size.
 
-Unless the search is complete or says that the work ran out, it covered the size that you chose.
+Unless the search is complete, or says that the work ran out or that the failed fault is enough, it
+covered the size that you chose.
 
 **The report** (src/report.stet) is about the document's own tree and the size limit that it was
 given. Unless the tree is too large to expand, it goes through the combinations once each, in that
 order, and gives each heading all those of its size and no others. If the search ran out of work,
-it tells the command so. The proof stops before the words that it prints, and before the exit code.
+it tells the command so. The failed fault is a fault of that tree with the name that was given, and
+without `--failed` there's none. The proof stops before the words that it prints, and before the
+exit code.
 
 **Ranking** (src/ranking.stet and src/diagram.stet).
 
 - A fault has the probability that's written for it. An instance that gives none has its part's, and
-  otherwise it has none. A tree is only ranked if each of its faults has one.
-- The outcome's probability is worked out from a decision diagram. For any faults that occur, the
-  diagram says that the outcome does exactly when the tree says so, and no path through it asks
-  about a fault twice. The arithmetic on that diagram is only tested.
+  otherwise it has none. A tree is only ranked if each of its faults has one, or has failed.
+- The outcome's probability is worked out from a decision diagram. For any faults that occur
+  besides the failed one, the diagram says that the outcome does exactly when the tree says so, and
+  no path through it asks about a fault twice. The arithmetic on that diagram is only tested.
 - If the ranking has no figure for the outcome, the command is told that the work ran out.
 
 That each gate comes after its inputs, and needs one to all of them, is **checked at run time**.
@@ -190,6 +222,8 @@ These are only **tested**:
 - The ranking's figures, their rounding and their order. For random trees, these are compared with
   adding up every set of faults in exact fractions. The program keeps 25 digits at any magnitude.
 - That ranking changes nothing else in a report, and which missing probability it names.
+- That `--failed` accepts each fault's name, and which problem is reported first. Random reports with
+  a failed fault, their common causes and their figures are compared with the same slow models.
 - That the work limit bounds an unranked report's length, and counts the looking up of long names.
 - That the program ends, doesn't crash and gets far within its work limit. test/large.sh tries
   200,000 faults, 1,000 levels and trees that are too large to list, rank or expand.
