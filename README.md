@@ -9,7 +9,7 @@ is, and which faults matter most.
     out/faulttree examples/pump.ft
     out/faulttree examples/pump.ft --max-size 4
     out/faulttree examples/device.ft --max-size 2 --rank 8
-    out/faulttree examples/pump.ft --failed primary.watchdog
+    out/faulttree examples/pump.ft --failed primary.cpu
 
 With no file, it reads standard input. Given this:
 
