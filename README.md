@@ -152,7 +152,10 @@ but each cause that's shared between distant branches can double that.
 
 ## What's proved, and what's tested
 
-These are **proved**, for every document and any limits. They're about runs that finish.
+The rules below are **proved** for every run that finishes, whatever the file and the limits. The
+proofs start once the file and the options have been read, and stop before the report's words and
+the exit code. So it's only tested that each gate, part, probability and option is read as you wrote
+it, and that what's found is printed correctly.
 
 **Names** (src/parser.stet and src/names.stet). src/meaning.stet says what the notation means.
 
@@ -163,11 +166,7 @@ These are **proved**, for every document and any limits. They're about runs that
   whose part defines the next name, and each instance has as many arguments as its part has
   parameters. No name in a part is also a name outside it, or also one of its parameters.
 
-The proof starts from the parser's list of definitions. That this list says what the text says (each
-gate's rule and inputs, and the part that it's in) is only tested, and so is that a correct file is
-accepted.
-
-**Sharing** (src/expansion.stet).
+**Sharing** (src/expansion.stet). An event is a fault or a gate of the tree.
 
 - A definition outside any part is at most one event in the tree, and one in a part is at most one
   for each instance. So a shared cause is one fault wherever it appears.
@@ -180,40 +179,39 @@ accepted.
 **The search** (src/search.stet). These also hold of the list that the report prints from. With
 `--failed`, "cause" means together with the failed fault.
 
-- If some faults cause the outcome, and there are no more of them than the size that was covered, a
-  listed combination is among them. If the search is called complete, that holds for any number.
-  The one exception is when the failed fault causes the outcome alone, and the search says so
-  exactly when it does.
+- The search says that the failed fault causes the outcome alone exactly when it does.
+- Otherwise, every smallest combination is listed, up to the size that the search says it covered.
+  If the search is called complete, that holds for any size.
+- If the size limit stopped the search, it covered the size that you chose.
 - Every listed combination causes the outcome, and is no larger than the size that was covered.
 - No listed combination contains another, and none is listed twice.
 - No combination is empty or has the same fault twice, and they're in order of size.
 
-Unless the search is complete, or says that the work ran out or that the failed fault is enough, it
-covered the size that you chose.
+**The report** (src/report.stet), unless the tree is too large to expand.
 
-**The report** (src/report.stet) is about the document's own tree and the size limit that it was
-given. Unless the tree is too large to expand, it goes through the combinations once each, in that
-order, and gives each heading all those of its size and no others. If the search ran out of work,
-it tells the command so. The failed fault is a fault of that tree with the name that was given, and
-without `--failed` there's none. The proof stops before the words that it prints, and before the
-exit code.
+- It's about the document's own tree.
+- It goes through the combinations once each, in order, and each heading gets all those of its size
+  and no others.
+- The failed fault is the tree's fault with the name that was given. With no name, there's none.
+- If the search ran out of work, or the ranking has no figure for the outcome, the run is marked as
+  out of work.
 
-**Ranking** (src/ranking.stet and src/diagram.stet).
+**Ranking** (src/ranking.stet and src/diagram.stet). None of its figures is proved.
 
-- A fault has the probability that's written for it. An instance that gives none has its part's, and
-  otherwise it has none. A tree is only ranked if each of its faults has one, or has failed.
-- The outcome's probability is worked out from a decision diagram. For any faults that occur
-  besides the failed one, the diagram says that the outcome does exactly when the tree says so, and
-  no path through it asks about a fault twice. The arithmetic on that diagram is only tested.
-- If the ranking has no figure for the outcome, the command is told that the work ran out.
+- Each fault in the tree gets the probability that's written for it. An instance that gives none
+  gets its part's, and none is ever made up.
+- A tree is only ranked if each of its faults has a probability, or has failed.
+- A tree's decision diagram, from which the outcome's probability is worked out, agrees with the
+  tree on which faults cause the outcome, given any failed fault. No path through it asks about a
+  fault twice. Giving it the right tree and probabilities is only tested, like the arithmetic.
 
 That each gate comes after its inputs, and needs one to all of them, is **checked at run time**.
 
 These are only **tested**:
 
-- Reading the text. Random documents that use the whole notation are compared with plain
-  substitution, each of their names is mistyped in turn, each of their lines is ended with every
-  kind of line break, and each refusal has an example.
+- Reading the text, and that a correct file is accepted. Random documents that use the whole
+  notation are compared with plain substitution, each of their names is mistyped in turn, each of
+  their lines is ended with every kind of line break, and each refusal has an example.
 - The report's words: the order of combinations within one size, the outline's numbers, notes and
   descriptions, the common causes and the unused names. For random documents and trees, these are
   compared with substitution and with trying every set of faults.
