@@ -142,6 +142,54 @@ test "a fault on the line after a comment isn't lost to a lone CR" with scenario
   })
 }
 
+test "a fault isn't lost to a `#` in its name" with scenarios {
+  input = `
+    outcome leak = any {
+      valve = fault "The inlet valve leaks" @ 1e-6
+      valve#2 = fault "The outlet valve leaks" @ 1e-2
+    }
+    `
+
+  with_tool(() => {
+    expect run_command("--rank 3", input: input) == CommandResult {
+      exit_code: 1,
+      stderr: "faulttree: standard input:3:8: a name can't have a `#`, "
+        + "and a comment needs a space before it\n",
+    }
+  })
+}
+
+test "any other `#` begins a comment, or is part of a comment or a description" with scenarios {
+  input = `
+    #Rev B, after review#4
+    outcome leak = any {#either one
+      inlet = fault "Valve#1 leaks"#see note#7
+      outlet = fault #2 on the drawing
+    }#done
+    `
+
+  expected = """
+    Outcome: leak
+    The tree has 2 faults and 1 gate.
+
+    The search is complete. Every smallest combination is listed, of any size.
+
+    Single faults: 2
+      C1 inlet: Valve#1 leaks (1.1)
+      C2 outlet (1.2)
+
+    Outline
+      1 leak [ANY of]
+        1.1 inlet: Valve#1 leaks [fault]
+        1.2 outlet [fault]
+
+    """
+
+  with_tool(() => {
+    expect run_command("", input: input) == CommandResult { stdout: expected }
+  })
+}
+
 test "unreadable input and bad options exit with 2" with scenarios {
   with_tool(() => {
     expect run_command("x")
