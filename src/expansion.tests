@@ -351,6 +351,29 @@ test "however a line ends, the document means the same, or is refused there" (se
   }
 }
 
+// Whether this text ends inside a description or a comment. A random document has no escapes.
+fn ends_in_prose(text: Str) -> Bool {
+  line = text.cut_last('\n').1 else text
+  line.has('#') or line.count("\"") % 2 == 1
+}
+
+test "wherever a `#` is put, it's refused if it touches a word, and otherwise it's a comment" (
+  seed: u32,
+) {
+  text = random_document(seed).text
+  for at in 1..=text.size {
+    (before, after) = (text[..at], text[at..])
+    if ends_in_prose(before) { continue }
+
+    commented = "{before}#2 = fault, see \"note#7\n{after}"
+    if text[at - 1] is 'a'..='z' | 'A'..='Z' | '0'..='9' | '_' | '-' {
+      expect expand_text(commented) fails Mistake(mistake) and mistake.at == at
+    } else {
+      expect refusal(commented) == refusal("{before}\n{after}")
+    }
+  }
+}
+
 test "a name that's mistyped anywhere in a document is refused there" (seed: u32) {
   document = random_document(seed)
   for at in document.uses {
