@@ -22,6 +22,7 @@
    list is.**
 10. **The failed fault has failed wherever it's shared, and other instances of its part haven't.**
     Every figure takes it as certain, and it's never listed, ranked or named as a common cause.
+11. **A `#` that touches the end of a name never silently begins a comment.**
 
 ## Other rules
 - A cause that's listed twice in a gate fails both inputs, so `a` alone sets off
@@ -54,6 +55,8 @@
   Levels are counted as in the outline, where a shared subtree is only written out the first time.
 - Input is UTF-8, and may have a byte-order mark and CR LF line ends. After a `#`, any other
   line break, such as a lone CR, is refused if more text follows it before the next LF.
+- A `#` that touches a reserved word or a number is refused too. It's reported before any other
+  mistake but such a line break.
 - A probability may have any number of digits, and its exponent may have a `+`. Its range is checked
   exactly, so a value that's over 1 by any amount is refused.
 - With `--rank`, a missing probability is reported where its fault is defined, or at the instance if

@@ -59,9 +59,13 @@ it prints:
 | `part PART(supply) = …`, `new PART(mains)` | A cause that each instance is given. |
 | `primary.cpu` | The `cpu` inside the instance `primary`. |
 
-A `"description"` may follow `fault`, a gate's rule or `new PART`. Commas are optional, and `#`
-begins a comment. A name has ASCII letters, digits, `_` and `-`, and its case matters. Names that
-are unknown or defined twice are refused, and so is anything in the tree that causes itself.
+A `"description"` may follow `fault`, a gate's rule or `new PART`. Commas are optional. A name has
+ASCII letters, digits, `_` and `-`, and its case matters. Names that are unknown or defined twice
+are refused, and so is anything in the tree that causes itself.
+
+`#` begins a comment, but is refused directly after a letter, a digit, `_` or `-`, as in `valve#2`.
+**Take care: `valve #2` is still the name `valve` and a comment,** so the rest of its line isn't
+read. Write `valve-2` or `valve_2`.
 
 Instances have their part's probabilities. If the part is just a fault, an instance may give its own
 instead, as in `left = new sensor "Left" @ 0.01`.
@@ -211,7 +215,8 @@ These are only **tested**:
 
 - Reading the text, and that a correct file is accepted. Random documents that use the whole
   notation are compared with plain substitution, each of their names is mistyped in turn, each of
-  their lines is ended with every kind of line break, and each refusal has an example.
+  their lines is ended with every kind of line break, a `#` is put at each place in them, and each
+  refusal has an example.
 - The report's words: the order of combinations within one size, the outline's numbers, notes and
   descriptions, the common causes and the unused names. For random documents and trees, these are
   compared with substitution and with trying every set of faults.

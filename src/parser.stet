@@ -14,6 +14,9 @@ const name_bytes = ascii_set_where(c => c is 'a'..='z' | 'A'..='Z' | '0'..='9' |
 // This takes in a name's bytes too, so that `0.5x` isn't read as a probability and then a name.
 const number_bytes = ascii_set_where(c => name_bytes.has(c) or c is '.' | '+')
 
+// These begin a description and a comment.
+const prose_openers = ascii_set("\"#")
+
 const keywords: List<Text> = ["all", "any", "at", "fault", "new", "outcome", "part"]
 
 type Parser {
@@ -32,6 +35,7 @@ pub fn parse(text: Str) -> Document {
   claim if succeeds { finds_each_part(result.parts, result.part_names) }
 
   check_comment_ends(text)
+  check_comment_starts(text)
   var parser = Parser { input: scan.new(text, scan.Comments { line: "#" }) }
   outcome = parser.read_file() catch TooDeep(_) {
     fail parser.mistake("gates are nested more than {max_levels.with_commas()} deep")
@@ -61,6 +65,32 @@ fn check_comment_ends(text: Str) {
           + "and this is another kind of line break",
       }
     }
+  }
+}
+
+// As a name and a comment, `valve#2 = fault` would be the shared `valve`, and a fault would be
+// lost.
+fn check_comment_starts(text: Str) {
+  var input = scan.new(text)
+  while not input.is_at_end() {
+    before = input.eat_until_one_of(prose_openers)
+    if input.eat("\"") {
+      skip_description(edit input)
+    } else if input.peek() == '#' and before.bytes.last() is some(last) and name_bytes.has(last) {
+      fail Mistake {
+        at: input.offset(),
+        message: "a name can't have a `#`, and a comment needs a space before it",
+      }
+    } else {
+      _ = input.eat_until('\n')
+    }
+  }
+}
+
+// Skips what follows an opening quote. Any mistake in it is left for `read_description` to report.
+fn skip_description(edit input: scan.Scanner) {
+  while input.next() is some(c) and c is not '"' | '\n' {
+    if c == '\\' { _ = input.eat("\"") or input.eat("\\") }
   }
 }
 

@@ -36,6 +36,16 @@ test "a description keeps its quotes, backslashes, hashes and accents" {
   expect document.definitions[0].description == `5 µl "bolus" #2 \`
 }
 
+test "a `#` is found to touch a word whatever description or comment comes before it" {
+  prose = each(`"a#b"`, `"\"a#b"`, `"a\\"`, `"\\\"a#b"`, "# a \" or a#b\n", "\"a\"#b\n")
+  word = each("valve", "valve_", "valve-", "a.b2", "c = fault", "c = fault @ 1e-3", "at least 2")
+  start = "outcome top = any \{ b = fault {prose} {word}"
+  expect parse("{start}#2\n}") fails Mistake(mistake) and mistake.at == start.size
+}
+
+expect refusal("outcome a = any \{ b = fault \"b#1\n c = fault \"c#2\" }")
+  == "1:29: this description has no closing quote on its line"
+
 test "a name may begin with a reserved word" {
   expect refusal("outcome any-leak = any \{ alarm = fault, at_rest = fault, faulty = fault }")
     == "accepted"
