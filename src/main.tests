@@ -708,6 +708,110 @@ test "a shared fault has failed everywhere, and isn't named as a common cause" w
   })
 }
 
+test "what's under a settled gate neither cuts the search short nor has common causes"
+    with scenarios {
+  input = `
+    outcome burn = all {
+      any "The heat isn't cut off" {
+        relay = fault "The relay is welded"
+        all { any { supply, left = fault }, any { supply, right = fault } }
+        all { a = fault, b = fault, c = fault, d = fault }
+      }
+      any "The heater runs on" { supply, triac = fault }
+    }
+    supply = fault "The 5 V rail fails"
+    `
+
+  expected = """
+    Outcome: burn
+    Already failed: relay: The relay is welded (1.1.1)
+    The tree has 9 faults and 7 gates.
+
+    The search is complete. Every smallest combination is listed, of any size.
+
+    Single faults: 2
+      C1 supply: The 5 V rail fails (1.1.2.1.1)
+      C2 triac (1.2.2)
+
+    Outline
+      1 burn [ALL of]
+        1.1 The heat isn't cut off [ANY of]
+          1.1.1 relay: The relay is welded [fault, FAILED]
+          1.1.2 [ALL of]
+            1.1.2.1 [ANY of]
+              1.1.2.1.1 supply: The 5 V rail fails [fault, shared]
+              1.1.2.1.2 left [fault]
+            1.1.2.2 [ANY of]
+              1.1.2.2.1 supply: The 5 V rail fails [shared, see 1.1.2.1.1]
+              1.1.2.2.2 right [fault]
+          1.1.3 [ALL of]
+            1.1.3.1 a [fault]
+            1.1.3.2 b [fault]
+            1.1.3.3 c [fault]
+            1.1.3.4 d [fault]
+        1.2 The heater runs on [ANY of]
+          1.2.1 supply: The 5 V rail fails [shared, see 1.1.2.1.1]
+          1.2.2 triac [fault]
+
+    """
+
+  with_tool(() => {
+    expect run_command("--failed relay", input: input) == CommandResult { stdout: expected }
+  })
+}
+
+test "what's under a settled gate counts in full if it has another way to the outcome"
+    with scenarios {
+  input = `
+    outcome burn = any {
+      all { any { relay = fault, blind }, triac = fault }
+      all { triac, fuse = fault }
+      blind
+    }
+    blind = all { any { supply = fault, left = fault }, any { supply, right = fault } }
+    `
+
+  expected = """
+    Outcome: burn
+    Already failed: relay (1.1.1.1)
+    The tree has 6 faults and 7 gates.
+
+    The search is complete. Every smallest combination is listed, of any size.
+
+    Single faults: 2
+      C1 supply (1.1.1.2.1.1)
+       ! Common cause: supply is behind 1.1.1.2.1 and 1.1.1.2.2, which gate 1.1.1.2 counts as separate.
+      C2 triac (1.1.2)
+
+    Combinations of 2 faults: 1
+      C3 left (1.1.1.2.1.2)
+       + right (1.1.1.2.2.2)
+
+    Outline
+      1 burn [ANY of]
+        1.1 [ALL of]
+          1.1.1 [ANY of]
+            1.1.1.1 relay [fault, FAILED]
+            1.1.1.2 blind [ALL of, shared]
+              1.1.1.2.1 [ANY of]
+                1.1.1.2.1.1 supply [fault, shared]
+                1.1.1.2.1.2 left [fault]
+              1.1.1.2.2 [ANY of]
+                1.1.1.2.2.1 supply [shared, see 1.1.1.2.1.1]
+                1.1.1.2.2.2 right [fault]
+          1.1.2 triac [fault, shared]
+        1.2 [ALL of]
+          1.2.1 triac [shared, see 1.1.2]
+          1.2.2 fuse [fault]
+        1.3 blind [shared, see 1.1.1.2]
+
+    """
+
+  with_tool(() => {
+    expect run_command("--failed relay", input: input) == CommandResult { stdout: expected }
+  })
+}
+
 const two_sounders = `
   outcome silent = all "No alarm sounds" { main = new sounder, spare = new sounder }
   part sounder = any { coil = fault "Open coil" @ 0.01, supply }
