@@ -55,3 +55,16 @@ test "a widely shared failed fault isn't followed again for each combination" {
   expect trace(tree, [[1]], _ => 0, edit budget)
     == [[CommonCause { fault: 1, gate: 3, inputs: [0, 1] }]]
 }
+
+fn steps_to_trace(tree: Tree) -> Int {
+  var budget = Budget { steps: 1_000_000 }
+  _ = trace(tree, model.combinations(tree), _ => 0, edit budget)
+  1_000_000 - budget.steps
+}
+
+test "tracing takes no work for what's under a settled gate" (seed: u32) {
+  for tree in model.with_each_failed(random_tree(seed)) {
+    pruned = model.pruned(tree) else continue
+    expect steps_to_trace(tree) == steps_to_trace(pruned.tree)
+  }
+}

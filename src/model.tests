@@ -72,13 +72,45 @@ pub fn combinations(tree: Tree, max_size: Int = Int.max_value()) -> List<Combina
   })
 }
 
+// Returns the events that have a way to the outcome through no settled gate, which is one that the
+// failed fault sets off alone. They're in rising order.
+pub fn still_counting(tree: Tree) -> List<EventId> {
+  settled = occurrences(tree, [])
+  var reached = List<EventId>(), pending: List<EventId> = [tree.events.size - 1]
+  while pending.pop() is some(id) {
+    if settled[id] or reached.has(id) { continue }
+    reached.push(id)
+    if tree.events[id] is :gate(each_gate) { pending.extend(each_gate.inputs) }
+  }
+
+  reached.sorted()
+}
+
+// Event n of `tree` is the event `originals[n]` of the tree that it was cut from.
+pub data Pruned { tree: Tree, originals: List<EventId> }
+
+// Writes the failed fault in place of each settled gate, and drops all that no longer counts.
+// Returns none if no fault has failed, or it causes the outcome alone.
+pub fn pruned(tree: Tree) -> Pruned? {
+  if causes(tree, []) { return none }
+
+  originals = [try tree.failed] + still_counting(tree)
+  events = originals.map(id => match tree.events[id] {
+    :fault => Event.fault
+    :gate(kept) => gate(kept.needed, kept.inputs.map(input => originals.find(input) else 0))
+  })
+
+  Pruned { tree: Tree { events, failed: 0 }, originals }
+}
+
 pub fn common_causes(tree: Tree, combination: Combination) -> List<CommonCause> {
   var found = List<CommonCause>()
+  counting = still_counting(tree)
   with_all = occurrences(tree, combination)
   for fault in combination {
     without = occurrences(tree, combination.filter(other => other != fault))
-    for id, event in tree.events {
-      :gate(each_gate) = event else continue
+    for id in counting {
+      :gate(each_gate) = tree.events[id] else continue
       var inputs = List<Size>()
       for index, input in each_gate.inputs {
         if with_all[input] != without[input] { inputs.push(index) }

@@ -46,3 +46,16 @@ test "with a failed fault, the figures are those for a probability of one" (seed
     expect risk.avoidable[id].thousandths_of(risk.outcome) == expected
   }
 }
+
+fn steps_to_assess(tree: Tree) -> Int {
+  var budget = Budget { steps: 1_000_000 }
+  _ = assess(tree, _ => certain, edit budget)
+  1_000_000 - budget.steps
+}
+
+test "assessing takes no work for what's under a settled gate" (seed: u32) {
+  for tree in model.with_each_failed(random_tree(seed)) {
+    pruned = model.pruned(tree) else continue
+    expect steps_to_assess(tree) == steps_to_assess(pruned.tree)
+  }
+}

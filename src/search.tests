@@ -104,3 +104,17 @@ test "whichever fault has failed, the search agrees with trying every set of fau
     expect whole.ending is :complete | :already_caused
   }
 }
+
+test "at any limits, a search is just that of the tree with nothing under its settled gates" (
+  seed: u32,
+) {
+  for tree in model.with_each_failed(random_tree(seed)) {
+    pruned = model.pruned(tree) else continue
+    for (max_size, steps) in [(1, 10_000), (2, 10_000), (9, 10_000), (9, 20), (9, 80), (9, 300)] {
+      var expected = search_with(pruned.tree, max_size, steps)
+      expected.combinations =
+        expected.combinations.map(faults => faults.map(fault => pruned.originals[fault]))
+      expect search_with(tree, max_size, steps) == expected
+    }
+  }
+}
