@@ -1,16 +1,15 @@
 # Notes
 
 ## Open questions
-- The ticket for `--failed` says that combinations without the failed fault "are listed as they are",
-  which can break rule 3. If `f + a` and `a + b` cause the outcome and `f` has failed, `a` is listed
-  alone, and `a + b` contains it. Rule 3 is kept, so `a + b` is left out. Is that what's wanted?
+None.
 
 ## Rules that must always hold
 1. **No combination is missed.** If some faults cause the outcome, and there are no more of them than
    the size that the report says it covered, a listed combination is among them. A fault that's given
    to `--failed` isn't counted, and if it causes the outcome alone, the report says that instead.
 2. **Every listed combination really causes the outcome,** together with any failed fault.
-3. **No listed combination contains another,** and none is listed twice.
+3. **No listed combination contains another,** and none is listed twice. With `--failed`, one that
+   contains a shortened one is left out.
 4. **A search that was cut short never passes for a whole one.** The report names the size or work
    limit that stopped it.
 5. **A shared cause is one fault wherever it appears, and separate instances stay separate.**
@@ -72,5 +71,8 @@
   twice is refused too.
 - `--failed` only takes the name that the report prints, and not a parameter that stands for it. The
   name may begin with `-`.
+- What's under a settled gate still counts as work to expand and to outline, but not to search, rank
+  or trace. An event that also has another way to the outcome keeps the number under which the
+  outline writes it out, even if that's under the settled gate.
 - If the tree can be expanded, no limit hides that the failed fault causes the outcome alone. Finding
   that out, finding its name and printing the `Already failed` line aren't counted as work.

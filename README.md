@@ -125,7 +125,11 @@ alarm above, `--failed main.coil` gives:
   now contains another is left out.
 - Common causes are traced given that it has occurred. So `supply` is no longer one above, since the
   main alarm is silent anyway.
-- The outline marks it, as in `[fault, FAILED]`.
+- A gate that it sets off alone, like `main`, is *settled*. The search, the ranking and the common
+  causes take that gate as having occurred, with nothing under it. A fault or gate that also has a
+  way to the outcome through no settled gate, like `supply`, still counts in full. The outline and
+  the counts of faults and gates are the whole tree's, and its other faults still need probabilities.
+- The outline marks the failed fault, as in `[fault, FAILED]`.
 - With `--rank`, every figure takes it as certain. It needs no probability, and isn't ranked.
 - If it's enough by itself, the report says `This fault alone causes the outcome.`, and goes straight
   on to the outline. The exit code is 0.
@@ -227,6 +231,8 @@ These are only **tested**:
 - That ranking changes nothing else in a report, and which missing probability it names.
 - That `--failed` accepts each fault's name, and which problem is reported first. Random reports with
   a failed fault, their common causes and their figures are compared with the same slow models.
+- That what's under a settled gate changes neither the search nor the work of ranking and tracing.
+  Random trees are compared with the same trees cut off at those gates.
 - That the work limit bounds an unranked report's length, and counts the looking up of long names.
 - That the program ends, doesn't crash and gets far within its work limit. test/large.sh tries
   200,000 faults, 1,000 levels and trees that are too large to list, rank or expand.

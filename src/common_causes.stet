@@ -5,12 +5,12 @@ import ./tree { EventId, Gate, Tree }
 
 // The gate needs several inputs, and the combination sets it off. Without `fault`, it wouldn't
 // occur, and nor would the two or more inputs at these positions. The tree's failed fault occurs
-// either way.
+// either way, and the gate is an open one.
 pub data CommonCause { fault: EventId, gate: EventId, inputs: List<Size> }
 
 type Tracer {
   tree: read Tree,
-  parents: List<List<EventId>>,
+  parents: List<List<EventId>>,   // Just the open ones.
   has_several_paths: List<Bool>,  // To the outcome. No other fault can be a common cause.
 
   // How many more of each gate's inputs have to occur, after the failed fault. Zero or less means
@@ -47,7 +47,9 @@ pub fn trace(
 fn Tracer.new(tree: Tree) -> Tracer {
   var parents = List.filled(tree.events.size, List<EventId>())
   var has_several_paths = List.filled(tree.events.size, false)
+  standings = tree.standings()
   for id, event in reverse tree.events {
+    if standings[id] is not :open { continue }
     :gate(gate) = event else continue
     for input in gate.inputs {
       parents[input].push(id)
@@ -55,9 +57,12 @@ fn Tracer.new(tree: Tree) -> Tracer {
     }
   }
 
-  occurred = tree.already_occurred()
   still_needed = tree.events.map(event => {
-    if event is :gate(gate) { gate.needed - gate.inputs.count(input => occurred[input]) } else { 0 }
+    if event is :gate(gate) {
+      gate.needed - gate.inputs.count(input => standings[input] is :settled)
+    } else {
+      0
+    }
   })
 
   Tracer { tree, parents, has_several_paths, still_needed }

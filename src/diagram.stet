@@ -4,7 +4,7 @@ part diagram_proof
 
 import ./budget { Budget }
 import ./families { Scenario, any_scenario }
-import ./tree { EventId, Gate, Tree, occurrences }
+import ./tree { EventId, Gate, Tree, follows_inputs, occurrences, stays_settled }
 
 // This covers a node's memory, and the arithmetic that's done on it later.
 const steps_per_node = 2
@@ -55,6 +55,9 @@ pub fn Diagram.new(
     scenario,
   }
 
+  spec occurred = occurrences(tree.events, tree.failed, scenario)
+  proof stays_settled(tree.events, tree.failed, scenario)
+  standings = tree.standings()
   var tops = List<NodeId>()
   for id, event in tree.events {
     invariant tops.size == id
@@ -62,17 +65,18 @@ pub fn Diagram.new(
       and builder.nodes[no].fault == tree.events.size
     invariant every done, node in tops {
       node < builder.nodes.size
-        and builder.verdicts[node] == occurrences(tree.events[..id], tree.failed, scenario)[done]
+        and if standings[done] is not :dead { builder.verdicts[node] == occurred[done] }
     }
 
-    top = match event {
-      :fault => if tree.failed == id { yes } else { builder.join(id, no, yes, edit budget) }
-      :gate(gate) => builder.add_gate(gate, tops, edit budget)
+    top = match (standings[id], event) {
+      (:settled, _) => yes
+      (:dead, _) => no
+      (:open, :fault) => builder.join(id, no, yes, edit budget)
+      (:open, :gate(gate)) => builder.add_gate(gate, tops, edit budget)
     }
 
-    spec occurred = occurrences(tree.events[..id + 1], tree.failed, scenario)
-    prove occurred[..id] == occurrences(tree.events[..id], tree.failed, scenario)
-    prove builder.verdict(top) == occurred[id]
+    proof follows_inputs(tree.events, tree.failed, scenario, id)
+    prove if standings[id] is not :dead { builder.verdict(top) == occurred[id] }
     tops.push(top)
   }
 

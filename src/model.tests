@@ -89,18 +89,30 @@ pub fn still_counting(tree: Tree) -> List<EventId> {
 // Event n of `tree` is the event `originals[n]` of the tree that it was cut from.
 pub data Pruned { tree: Tree, originals: List<EventId> }
 
-// Writes the failed fault in place of each settled gate, and drops all that no longer counts.
+// Leaves just the failed fault under each settled gate, and drops all else that no longer counts.
 // Returns none if no fault has failed, or it causes the outcome alone.
 pub fn pruned(tree: Tree) -> Pruned? {
-  if causes(tree, []) { return none }
+  failed = try tree.failed
+  settled = occurrences(tree, [])
+  if settled[tree.events.size - 1] { return none }
 
-  originals = [try tree.failed] + still_counting(tree)
+  var originals = still_counting(tree)
+  for id, is_settled in settled {
+    if is_settled { originals.push(id) }
+  }
+
+  originals.sort()
   events = originals.map(id => match tree.events[id] {
     :fault => Event.fault
-    :gate(kept) => gate(kept.needed, kept.inputs.map(input => originals.find(input) else 0))
+    :gate(_) if settled[id] => gate(1, renumbered([failed], originals))
+    :gate(kept) => gate(kept.needed, renumbered(kept.inputs, originals))
   })
 
-  Pruned { tree: Tree { events, failed: 0 }, originals }
+  Pruned { tree: Tree { events, failed: originals.find(failed) }, originals }
+}
+
+fn renumbered(ids: [EventId], originals: [EventId]) -> List<EventId> {
+  ids.map(id => originals.find(id) else panic("it was kept"))
 }
 
 pub fn common_causes(tree: Tree, combination: Combination) -> List<CommonCause> {

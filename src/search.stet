@@ -4,7 +4,9 @@ import ./families {
   Combination, Families, Family, Scenario, always_occurs, any_scenario, full_match_is_alone,
   is_combination, never_occurs,
 }
-import ./tree { Event, EventId, Gate, Tree, is_among, occurrences }
+import ./tree {
+  Event, EventId, Gate, Standing, Tree, follows_inputs, is_among, occurrences, stays_settled,
+}
 
 pub type MaxSize = Int where it >= 1
 
@@ -77,7 +79,8 @@ pub fn search(
 
   // This takes no work from the budget, since expanding has paid for each gate's inputs.
   proof nothing_occurs(tree.events)
-  if tree.failed is not none and tree.already_occurred()[tree.outcome()] {
+  standings = tree.standings()
+  if standings[tree.outcome()] is :settled {
     return Findings { combinations: [], covered_size: 0, ending: :already_caused }
   }
 
@@ -85,7 +88,7 @@ pub fn search(
   while findings.ending is :size_limit and findings.covered_size < max_size {
     size = findings.covered_size + 1
     findings = {
-      found = search_up_to(tree, size, edit budget, scenario)
+      found = search_up_to(tree, standings, size, edit budget, scenario)
       spend_on_printing(found.combinations, size, widths, edit budget)
       found
     } catch OutOfWork(_) {
@@ -106,8 +109,14 @@ fn spend_on_printing(combinations: [Combination], size: Size, widths: [Size], ed
   }
 }
 
-fn search_up_to(tree: Tree, size: Size, edit budget: Budget, scenario: Scenario) -> Findings {
-  proved require size >= 1 and not tree.is_caused_by([])
+fn search_up_to(
+  tree: Tree,
+  standings: [Standing],
+  size: Size,
+  edit budget: Budget,
+  scenario: Scenario,
+) -> Findings {
+  proved require size >= 1 and not tree.is_caused_by([]) and tree.has_standings(standings)
   claim if succeeds {
     result.covered_size == size and result.ending is :complete | :size_limit
   }
@@ -117,41 +126,52 @@ fn search_up_to(tree: Tree, size: Size, edit budget: Budget, scenario: Scenario)
   claim if succeeds { repeats_nothing(result, scenario) }
   claim if succeeds { counts_each_fault_once(result) }
 
+  spec occurred = occurrences(tree.events, tree.failed, scenario)
+  proof stays_settled(tree.events, tree.failed, scenario)
   var families = Families.new(tree.events.size, scenario), causes = List<Family>()
   for id, event in tree.events {
     invariant causes.size == id
       and families.scenario == scenario
       and families.fault_limit() == tree.events.size
     invariant every done, family in causes {
-      if family == always_occurs { occurrences(tree.events[..id], tree.failed, [])[done] }
+      if family == always_occurs { standings[done] is :settled }
     }
 
     invariant every done, family in causes {
-      stands_for(
-        families,
-        family,
-        occurrences(tree.events[..id], tree.failed, scenario)[done],
-        size,
-      )
+      stands_for(families, family, standings[done] is not :dead and occurred[done], size)
     }
 
-    budget.spend(1)
-    family = match event {
-      :fault => if tree.failed == id { always_occurs } else { families.single(id) }
-      :gate(gate) => gate_family(edit families, gate, causes, size, edit budget)
-    }
+    if standings[id] is :open { budget.spend(1) }
+    family = match (standings[id], event) {
+      (:settled, _) => always_occurs
+      (:dead, _) => never_occurs
+      (:open, :fault) => families.single(id)
+      (:open, :gate(gate)) => {
+        proof follows_inputs(tree.events, tree.failed, scenario, id)
+        prove occurred[id] == (gate.inputs.count(input => occurred[input]) >= gate.needed)
+        prove every input in gate.inputs {
+          stands_for(families, causes[input], occurred[input], size)
+        }
 
-    // One more event leaves the earlier ones as they were. Without this, the proof is slow to find.
-    spec occurred = occurrences(tree.events[..id + 1], tree.failed, scenario)
-    prove occurred[..id] == occurrences(tree.events[..id], tree.failed, scenario)
+        spec matched = gate.inputs.count(input => families.match_count(causes[input]) > 0)
+        prove matched <= gate.inputs.count(input => occurred[input])
+        prove if not (families.has_dropped and scenario.size > size) {
+          matched == gate.inputs.count(input => occurred[input])
+        }
+
+        proof follows_inputs(tree.events, tree.failed, [], id)
+        prove gate.inputs.count(input => causes[input] == always_occurs) < gate.needed
+        gate_family(edit families, gate, causes, size, edit budget)
+      }
+    }
 
     // The new family stands for the new event.
-    prove stands_for(families, family, occurred[id], size)
+    proof follows_inputs(tree.events, tree.failed, scenario, id)
+    prove stands_for(families, family, standings[id] is not :dead and occurred[id], size)
 
     // Only what the failed fault causes alone gets the empty combination.
-    spec already = occurrences(tree.events[..id + 1], tree.failed, [])
-    prove already[..id] == occurrences(tree.events[..id], tree.failed, [])
-    prove if family == always_occurs { already[id] }
+    proof follows_inputs(tree.events, tree.failed, [], id)
+    prove if family == always_occurs { standings[id] is :settled }
     causes.push(family)
   }
 

@@ -24,7 +24,7 @@ pub fn has_inputs_before(event: Event, id: Int) -> Bool {
 pub fn Tree.outcome(self) -> EventId { @events.size - 1 }
 
 // Returns whether each event has occurred through the failed fault alone.
-pub fn Tree.already_occurred(self) -> List<Bool> {
+fn Tree.already_occurred(self) -> List<Bool> {
   claim result == occurrences(@events, @failed, [])
 
   var occurred = List<Bool>()
@@ -38,6 +38,50 @@ pub fn Tree.already_occurred(self) -> List<Bool> {
   }
 
   occurred
+}
+
+// An event is settled if the failed fault sets it off alone. Otherwise it's open if it has a way to
+// the outcome through no settled gate, and dead if it hasn't.
+pub type Standing = settled | open | dead
+
+pub fn Tree.standings(self) -> List<Standing> {
+  claim @has_standings(result)
+
+  var standings =
+    @already_occurred().map(occurred => if occurred { Standing.settled } else { Standing.dead })
+  if standings[@outcome()] is :dead { standings[@outcome()] = :open }
+  for id, event in reverse @events {
+    invariant @has_standings_from(standings, id)
+
+    if standings[id] is not :open { continue }
+    :gate(gate) = event else continue
+    for at, input in gate.inputs {
+      invariant @has_standings_from(standings, id + 1)
+      invariant every done in gate.inputs[..at] { standings[done] is not :dead }
+
+      if standings[input] is :dead { standings[input] = :open }
+    }
+  }
+
+  standings
+}
+
+// Whether just the right events are settled, and the outcome can be worked out with no dead one.
+pub spec fn Tree.has_standings(self, standings: [Standing]) -> Bool {
+  @has_standings_from(standings, 0)
+}
+
+spec fn Tree.has_standings_from(self, standings: [Standing], first: Int) -> Bool {
+  standings.size == @events.size
+    and standings[standings.size - 1] is not :dead
+    and (every id, standing in standings {
+      (standing is :settled) == occurrences(@events, @failed, [])[id]
+    })
+    and every id, event in @events {
+      if id >= first and standings[id] is :open and event is :gate(gate) {
+        every input in gate.inputs { input < id and standings[input] is not :dead }
+      }
+    }
 }
 
 // This is what a tree means. It says whether each event occurs when just these faults do, besides
@@ -62,4 +106,28 @@ pub spec fn Tree.is_caused_by(self, faults: [EventId]) -> Bool {
 
 pub spec fn is_among(combination: [EventId], faults: [EventId]) -> Bool {
   every fault in combination { faults.has(fault) }
+}
+
+// An event's meaning, in terms of the whole tree's.
+pub proof fn follows_inputs(events: [Event], failed: EventId?, faults: [EventId], id: EventId) {
+  require id < events.size
+
+  spec occurred = occurrences(events, failed, faults)
+  claim occurred[id] == match events[id] {
+    :fault => failed == id or faults.has(id)
+    :gate(gate) => gate.inputs.count(input => input < id and occurred[input]) >= gate.needed
+  }
+
+  if id < events.size - 1 {
+    follows_inputs(events[..events.size - 1], failed, faults, id)
+  }
+}
+
+// No fault can undo what the failed one has set off.
+pub proof fn stays_settled(events: [Event], failed: EventId?, faults: [EventId]) {
+  claim every id, is_settled in occurrences(events, failed, []) {
+    if is_settled { occurrences(events, failed, faults)[id] }
+  }
+
+  if not events.is_empty() { stays_settled(events[..events.size - 1], failed, faults) }
 }

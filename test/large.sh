@@ -96,3 +96,11 @@ expect_report 0 'Probability of the outcome: 8.65e-1' '-f f100000 -s 1 -r 5'
   seq 50000 | sed 's/.*/all { test, f& = fault, f& }/'; echo '}'
 } > in
 expect_report 0 'Common cause: f50000 is behind 1.50000.2 and 1.50000.3' '-f test'
+
+# The failed fault settles a gate of 200,000 faults, which each of 60 sizes then passes over.
+{
+  echo 'outcome top = all { any { relay = fault, at least 100 {'; rated_faults 200000 1e-5
+  echo '} }'; seq 60 | sed 's/.*/g& = fault @ 0.1/'; echo '}'
+} > in
+expect_report 0 'Combinations of 60 faults: 1' '-f relay -s 60'
+expect_report 0 'Probability of the outcome: 1.00e-60' '-f relay -r 5'
