@@ -535,6 +535,103 @@ test "a device of 609 faults is ranked within the default work limit" with scena
   })
 }
 
+test "faults that are listed together, and then each in a pair, are ranked" with scenarios {
+  expected = """
+    Outcome: harm
+    The tree has 41 faults and 23 gates.
+
+    The search is complete. Every smallest combination is listed, of any size.
+
+    Probability of the outcome: 4.00e-6
+
+    Likeliest listed combinations:
+      C1 1.00e-7 f0 + alarm
+      C2 1.00e-7 f0 + g0
+      C3 1.00e-7 f1 + alarm
+
+    Faults that matter most:
+      50.0% alarm (1.1.2)
+      5.0% f0 (1.1.1.1)
+      5.0% f1 (1.1.1.2)
+
+    Single faults: none
+
+    Combinations of 2 faults: 40
+
+    """
+
+  names = List.filled_by(20, n => "f{n}").join(" ")
+  pairs = List.filled_by(20, n => "all \{ f{n} = fault @ 1e-4, g{n} = fault @ 1e-3 }").join("\n")
+  input = "outcome harm = any \{ all \{ any \{ {names} }, alarm = fault @ 1e-3 } {pairs} }"
+  with_tool(() => {
+    result = run_command("--rank 3", input: input)
+    expect result.exit_code == 0 and result.stdout.starts_with(expected)
+  })
+}
+
+test "a device whose 40 hazards share 20 safeguards is ranked" with scenarios {
+  expected = """
+    Outcome: harm
+    The tree has 446 faults and 61 gates.
+
+    The search was CUT SHORT by the size limit of 2 faults.
+    The list is whole up to that size. Larger combinations may exist: raise --max-size.
+
+    Probability of the outcome: 2.11e-6
+
+    Likeliest listed combinations:
+      C1 1.00e-7 rail1 + i14
+      C2 1.00e-7 rail4 + i5
+      C3 1.00e-7 rail4 + i16
+
+    Faults that matter most:
+      14.3% rail4 (1.2.2.21)
+      6.6% i14 (1.15.1)
+      6.6% i20 (1.21.1)
+
+    Single faults: none
+
+    Combinations of 2 faults: 5
+      C1 rail1 (1.1.3.21)
+       + i14 (1.15.1)
+       ! Common cause: rail1 is behind 1.15.2 and 1.15.3, which gate 1.15 counts as separate.
+      C2 rail4 (1.2.2.21)
+       + i5 (1.6.1)
+       ! Common cause: rail4 is behind 1.6.2 and 1.6.3, which gate 1.6 counts as separate.
+      C3 rail4 (1.2.2.21)
+       + i16 (1.17.1)
+       ! Common cause: rail4 is behind 1.17.2 and 1.17.3, which gate 1.17 counts as separate.
+      C4 rail4 (1.2.2.21)
+       + i24 (1.25.1)
+       ! Common cause: rail4 is behind 1.25.2 and 1.25.3, which gate 1.25 counts as separate.
+      C5 rail3 (1.2.3.21)
+       + i20 (1.21.1)
+       ! Common cause: rail3 is behind 1.21.2 and 1.21.3, which gate 1.21 counts as separate.
+
+    """
+
+  // Each hazard's two safeguards, and each safeguard's rail.
+  guards = [
+    7, 18, 17, 4, 11, 15, 18, 2, 19, 0, 15, 8, 17, 7, 6, 15, 17, 19, 15, 12, 4, 7, 4, 16, 12, 0, 2,
+    5, 18, 1, 9, 0, 8, 15, 19, 12, 13, 12, 18, 14, 4, 11, 3, 1, 4, 15, 6, 8, 13, 9, 13, 16, 12, 18,
+    11, 17, 18, 13, 18, 7, 10, 0, 8, 5, 10, 17, 18, 19, 3, 6, 18, 8, 9, 3, 2, 15, 15, 2, 11, 2,
+  ]
+  rails = [3, 1, 0, 2, 3, 3, 0, 0, 4, 4, 0, 3, 5, 4, 2, 4, 2, 4, 1, 0]
+  var input = "outcome harm = any \{\n"
+  for n in 0..40 {
+    input.add("h{n} = all \{ i{n} = fault @ 1e-2, s{guards[2 * n]}, s{guards[2 * n + 1]} }\n")
+  }
+
+  own = List.filled_by(20, n => "f{n} = fault @ 1e-4").join(" ")
+  input.add("}\npart guard(supply) = any \{ {own} supply }\n")
+  for n, rail in rails { input.add("s{n} = new guard(rail{rail})\n") }
+  for n in 0..6 { input.add("rail{n} = fault @ 1e-5\n") }
+  with_tool(() => {
+    result = run_command("--max-size 2 --rank 3", input: input)
+    expect result.exit_code == 0 and result.stdout.starts_with(expected)
+  })
+}
+
 const infusion = `
   outcome overdose = any "The patient gets too much of the drug" {
     all "The drug flows freely" {
