@@ -1,9 +1,10 @@
-// A whole tree as a binary decision diagram. Each node asks whether one fault occurs, and no path
-// asks about a fault twice, which is what makes a shared cause count once in a probability.
+// A whole tree as a binary decision diagram. Each node asks whether any of some faults occurs, and
+// no path asks about a fault twice, which is what makes a shared cause count once in a probability.
 part diagram_proof
 
 import ./budget { Budget }
 import ./families { Scenario, any_scenario }
+import ./questions { Level, Order }
 import ./tree { EventId, Gate, Tree, follows_inputs, occurrences, stays_settled }
 
 // This covers a node's memory, and the arithmetic that's done on it later.
@@ -15,13 +16,17 @@ pub type NodeId = Size
 pub const no: NodeId = 0
 pub const yes: NodeId = 1
 
-// A path goes on to `present` if the fault occurs, and otherwise to `absent`.
-pub data Node { fault: EventId, absent: NodeId, present: NodeId }
+// A path goes on to `present` if any fault of this level occurs, and otherwise to `absent`.
+pub data Node { level: Level, absent: NodeId, present: NodeId }
 
 // The path from `top` ends at `yes` if the outcome occurs. A node comes after those that it leads
-// to.
-pub type Diagram { pub readonly nodes: List<Node>, pub readonly top: NodeId }
-  // Faults rise along every path, so none is asked about twice.
+// to. `levels` has the level of each fault that's asked about, by event.
+pub type Diagram {
+  pub readonly nodes: List<Node>,
+  pub readonly top: NodeId,
+  pub readonly levels: List<Level?>,
+}
+  // A fault has one level, and levels rise along every path, so no fault is asked about twice.
   claim is_ordered(@nodes) and @top < @nodes.size
 
 // This stands for "if `test` then `then`, else `otherwise`".
@@ -32,8 +37,8 @@ type Builder {
   by_node: Map<Node, NodeId> = Map(),
   answers: Map<Choice, NodeId> = Map(),
 
-  // Whether the scenario's path from each node ends at `yes`.
-  scenario: Scenario,
+  // The levels of the scenario's faults, and whether its path from each node ends at `yes`.
+  scenario: ProofOnly<List<Level>>,
   verdicts: ProofOnly<List<Bool>> = proof_only([false, true]),
 }
   claim is_ordered(@nodes) and are_verdicts(@nodes, @verdicts, @scenario)
@@ -42,27 +47,33 @@ type Builder {
 
 pub fn Diagram.new(
   tree: Tree,
+  order: Order,
   edit budget: Budget,
   scenario: Scenario = any_scenario(),
 ) -> Diagram {
   claim if succeeds {
-    ends_at_yes(result.nodes, result.top, scenario) == tree.is_caused_by(scenario)
+    ends_at_yes(result.nodes, result.top, levels_of(result.levels, scenario))
+      == tree.is_caused_by(scenario)
   }
 
-  // The two ends sort after every fault.
+  standings = tree.standings()
+  levels = questions.levels(tree, standings, order)
+  var positions = List.filled(tree.events.size, Size(0))
+  for position, id in order { positions[id] = position }
+
+  // The two ends sort after every question.
   var builder = Builder {
-    nodes: [no, yes].map(end => Node { fault: tree.events.size, absent: end, present: end }),
-    scenario,
+    nodes: [no, yes].map(end => Node { level: order.size, absent: end, present: end }),
+    scenario: proof_only(levels_of(levels, scenario)),
   }
 
   spec occurred = occurrences(tree.events, tree.failed, scenario)
   proof stays_settled(tree.events, tree.failed, scenario)
-  standings = tree.standings()
   var tops = List<NodeId>()
   for id, event in tree.events {
     invariant tops.size == id
-      and builder.scenario == scenario
-      and builder.nodes[no].fault == tree.events.size
+      and builder.scenario == levels_of(levels, scenario)
+      and builder.nodes[no].level == order.size
     invariant every done, node in tops {
       node < builder.nodes.size
         and if standings[done] is not :dead { builder.verdicts[node] == occurred[done] }
@@ -71,21 +82,33 @@ pub fn Diagram.new(
     top = match (standings[id], event) {
       (:settled, _) => yes
       (:dead, _) => no
-      (:open, :fault) => builder.join(id, no, yes, edit budget)
-      (:open, :gate(gate)) => builder.add_gate(gate, tops, edit budget)
+      (:open, :fault) => {
+        level = levels[id] else panic("an order has every open event")
+        builder.join(level, no, yes, edit budget)
+      }
+      (:open, :gate(gate)) => builder.add_gate(gate, tops, positions, edit budget)
     }
 
-    proof follows_inputs(tree.events, tree.failed, scenario, id)
-    prove if standings[id] is not :dead { builder.verdict(top) == occurred[id] }
     tops.push(top)
   }
 
-  proof verdict_is_end_of_path(builder.nodes, builder.verdicts, scenario, tops[tree.outcome()])
-  Diagram { nodes: take builder.nodes, top: tops[tree.outcome()] }
+  proof verdict_is_end_of_path(
+    builder.nodes,
+    builder.verdicts,
+    builder.scenario,
+    tops[tree.outcome()],
+  )
+  Diagram { nodes: take builder.nodes, top: tops[tree.outcome()], levels }
 }
 
-// `tops` has the node for each event before this gate.
-fn Builder.add_gate(edit self, gate: Gate, tops: [NodeId], edit budget: Budget) -> NodeId {
+// `tops` has the node for each event before this gate, and `positions` its place in the order.
+fn Builder.add_gate(
+  edit self,
+  gate: Gate,
+  tops: [NodeId],
+  positions: [Size],
+  edit budget: Budget,
+) -> NodeId {
   proved require every input in gate.inputs { input < tops.size }
   proved require every top in tops { top < @nodes.size }
   claim @extends(old self)
@@ -98,7 +121,7 @@ fn Builder.add_gate(edit self, gate: Gate, tops: [NodeId], edit budget: Budget) 
   at_least[0] = yes
 
   // Adding to the top of a diagram is quickest, so start with the last events.
-  inputs = gate.inputs.sorted().map(input => tops[input])
+  inputs = gate.inputs.sorted_by(input => positions[input]).map(input => tops[input])
   for remaining, input in reverse inputs {
     invariant @extends(old self) and at_least.size == gate.needed + 1 and at_least[0] == yes
     invariant every count in max(gate.needed - remaining, 0)..at_least.size {
@@ -140,13 +163,13 @@ fn Builder.choose(edit self, wanted: Choice, edit budget: Budget) -> NodeId {
     if pending.is_empty() and @known_answer(wanted) is some(answer) { return answer }
 
     choice = pending.last() else wanted
-    fault = @first_fault(choice)
-    (if_absent, if_present) = (@given(choice, fault, false), @given(choice, fault, true))
+    level = @first_level(choice)
+    (if_absent, if_present) = (@given(choice, level, false), @given(choice, level, true))
     match (@known_answer(if_absent), @known_answer(if_present)) {
       (none, _) => pending.push(if_absent)
       (_, none) => pending.push(if_present)
       (some(absent), some(present)) => {
-        node = @join(fault, absent, present, edit budget)
+        node = @join(level, absent, present, edit budget)
         @answers[choice] = node
         _ = pending.pop()
       }
@@ -168,54 +191,54 @@ fn Builder.known_answer(self, choice: Choice) -> NodeId? {
   @answers.get(choice)
 }
 
-fn Builder.first_fault(self, choice: Choice) -> EventId {
-  min(@nodes[choice.test].fault, min(@nodes[choice.then].fault, @nodes[choice.otherwise].fault))
+fn Builder.first_level(self, choice: Choice) -> Level {
+  min(@nodes[choice.test].level, min(@nodes[choice.then].level, @nodes[choice.otherwise].level))
 }
 
-// Returns what's left of a choice once it's known whether its first fault occurs.
-fn Builder.given(self, choice: Choice, fault: EventId, occurs: Bool) -> Choice {
-  proved require has_operands(@nodes, choice) and choice.test >= 2 and fault == @first_fault(choice)
-  claim has_operands(@nodes, result) and @first_fault(result) > fault
-  claim if occurs == @scenario.has(fault) { @verdict_of(result) == @verdict_of(choice) }
+// Returns what's left of a choice once it's known the answer to its first question.
+fn Builder.given(self, choice: Choice, level: Level, occurs: Bool) -> Choice {
+  proved require has_operands(@nodes, choice) and choice.test >= 2 and level == @first_level(choice)
+  claim has_operands(@nodes, result) and @first_level(result) > level
+  claim if occurs == @scenario.has(level) { @verdict_of(result) == @verdict_of(choice) }
 
   Choice {
-    test: @after(choice.test, fault, occurs),
-    then: @after(choice.then, fault, occurs),
-    otherwise: @after(choice.otherwise, fault, occurs),
+    test: @after(choice.test, level, occurs),
+    then: @after(choice.then, level, occurs),
+    otherwise: @after(choice.otherwise, level, occurs),
   }
 }
 
-fn Builder.after(self, id: NodeId, fault: EventId, occurs: Bool) -> NodeId {
+fn Builder.after(self, id: NodeId, level: Level, occurs: Bool) -> NodeId {
   node = @nodes[id]
-  if node.fault != fault { id } else if occurs { node.present } else { node.absent }
+  if node.level != level { id } else if occurs { node.present } else { node.absent }
 }
 
 // Equal diagrams get the same node, so that an answer for one is found again for the other.
 fn Builder.join(
   edit self,
-  fault: EventId,
+  level: Level,
   absent: NodeId,
   present: NodeId,
   edit budget: Budget,
 ) -> NodeId {
   proved require absent < @nodes.size and present < @nodes.size
-  proved require fault < @nodes[absent].fault and fault < @nodes[present].fault
+  proved require level < @nodes[absent].level and level < @nodes[present].level
   claim @extends(old self)
   claim if succeeds {
-    @stands_for(result, @verdict(if @scenario.has(fault) { present } else { absent }))
-      and @nodes[result].fault >= fault
+    @stands_for(result, @verdict(if @scenario.has(level) { present } else { absent }))
+      and @nodes[result].level >= level
   }
 
   if absent == present { return absent }
 
-  node = Node { fault, absent, present }
+  node = Node { level, absent, present }
   if @by_node.get(node) is some(known) { return known }
 
   budget.spend(steps_per_node)
   added = @nodes.size
   @nodes.push(node)
   @verdicts =
-    proof_only(@verdicts + [@verdicts[if @scenario.has(fault) { present } else { absent }]])
+    proof_only(@verdicts + [@verdicts[if @scenario.has(level) { present } else { absent }]])
   @by_node[node] = added
   added
 }

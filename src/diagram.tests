@@ -1,21 +1,22 @@
 import ./budget { OutOfWork }
-import ./model { gate, random_tree }
+import ./model { gate, random_assembly, random_tree }
 import ./tree { Event }
 
 fn build(tree: Tree, steps: Size = 100_000) -> Diagram {
   var budget = Budget { steps }
-  Diagram(tree, edit budget)
+  Diagram(tree, questions.written_order(tree), edit budget)
 }
 
 test "each path ends as the tree does, and asks about no fault twice" (seed: u32) {
-  tree = random_tree(seed)
+  tree = each(random_tree(seed), random_assembly(seed))
   diagram = build(tree)
   for faults in model.fault_sets(tree) {
-    var id = diagram.top, asked = Set<EventId>()
+    var id = diagram.top, asked = Set<Level>()
     while id != no and id != yes {
       node = diagram.nodes[id]
-      expect asked.add(node.fault)
-      id = if faults.has(node.fault) { node.present } else { node.absent }
+      expect asked.add(node.level)
+      occurs = faults.any(fault => diagram.levels[fault] == node.level)
+      id = if occurs { node.present } else { node.absent }
     }
 
     expect (id == yes) == model.causes(tree, faults)
@@ -24,8 +25,9 @@ test "each path ends as the tree does, and asks about no fault twice" (seed: u32
 
 test "a wide gate takes a few steps for each input, in either order" {
   rising: List<Size> = List.filled_by(5_000, id => id)
-  wide = gate(each(1, 5_000), each(rising, rising.reversed()))
+  (needed, enough, too_few) = each((1, 6_000, 4_000), (5_000, 30_000, 20_000))
+  wide = gate(needed, each(rising, rising.reversed()))
   tree = Tree { events: List.filled(5_000, Event.fault) + [wide] }
-  expect build(tree, steps: 30_000) succeeds
-  expect build(tree, steps: 20_000) fails OutOfWork {}
+  expect build(tree, steps: enough) succeeds
+  expect build(tree, steps: too_few) fails OutOfWork {}
 }

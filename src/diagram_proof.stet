@@ -2,46 +2,51 @@
 // have occurred, and follows that scenario's path.
 part of diagram
 
-// This is what a diagram means: where the path from a node ends when just these faults occur.
-spec fn ends_at_yes(nodes: [Node], id: NodeId, faults: [EventId]) -> Bool {
+// This is what a diagram means: where the path from a node ends when faults occur at just these
+// levels.
+spec fn ends_at_yes(nodes: [Node], id: NodeId, occurring: [Level]) -> Bool {
   decreases id
 
   if not (2 <= id < nodes.size) { return id == yes }
 
-  next = if faults.has(nodes[id].fault) { nodes[id].present } else { nodes[id].absent }
-  next < id and ends_at_yes(nodes, next, faults)
+  next = if occurring.has(nodes[id].level) { nodes[id].present } else { nodes[id].absent }
+  next < id and ends_at_yes(nodes, next, occurring)
+}
+
+spec fn levels_of(levels: [Level?], faults: [EventId]) -> [Level] {
+  faults.filter_map(fault => if fault < levels.size { levels[fault] } else { none })
 }
 
 spec fn is_ordered(nodes: [Node]) -> Bool {
-  nodes.size >= 2 and nodes[no].fault == nodes[yes].fault and every id in 2..nodes.size {
+  nodes.size >= 2 and nodes[no].level == nodes[yes].level and every id in 2..nodes.size {
     node = nodes[id]
     node.absent < id
       and node.present < id
-      and node.fault < nodes[node.absent].fault
-      and node.fault < nodes[node.present].fault
-      and node.fault < nodes[no].fault
+      and node.level < nodes[node.absent].level
+      and node.level < nodes[node.present].level
+      and node.level < nodes[no].level
   }
 }
 
-spec fn are_verdicts(nodes: [Node], verdicts: [Bool], faults: [EventId]) -> Bool {
+spec fn are_verdicts(nodes: [Node], verdicts: [Bool], occurring: [Level]) -> Bool {
   verdicts.size == nodes.size
     and nodes.size >= 2
     and verdicts[yes]
     and not verdicts[no]
     and every id in 2..nodes.size {
-      next = if faults.has(nodes[id].fault) { nodes[id].present } else { nodes[id].absent }
+      next = if occurring.has(nodes[id].level) { nodes[id].present } else { nodes[id].absent }
       next < id and verdicts[id] == verdicts[next]
     }
 }
 
-proof fn verdict_is_end_of_path(nodes: [Node], verdicts: [Bool], faults: [EventId], id: NodeId) {
-  require are_verdicts(nodes, verdicts, faults), id < nodes.size
-  claim verdicts[id] == ends_at_yes(nodes, id, faults)
+proof fn verdict_is_end_of_path(nodes: [Node], verdicts: [Bool], occurring: [Level], id: NodeId) {
+  require are_verdicts(nodes, verdicts, occurring), id < nodes.size
+  claim verdicts[id] == ends_at_yes(nodes, id, occurring)
   decreases id
 
   if id >= 2 {
-    next = if faults.has(nodes[id].fault) { nodes[id].present } else { nodes[id].absent }
-    verdict_is_end_of_path(nodes, verdicts, faults, next)
+    next = if occurring.has(nodes[id].level) { nodes[id].present } else { nodes[id].absent }
+    verdict_is_end_of_path(nodes, verdicts, occurring, next)
   }
 }
 
@@ -56,9 +61,9 @@ spec fn is_answer(nodes: [Node], verdicts: [Bool], choice: Choice, answer: NodeI
   }
 
   first =
-    min(nodes[choice.test].fault, min(nodes[choice.then].fault, nodes[choice.otherwise].fault))
+    min(nodes[choice.test].level, min(nodes[choice.then].level, nodes[choice.otherwise].level))
   chosen = if verdicts[choice.test] { choice.then } else { choice.otherwise }
-  nodes[answer].fault >= first and verdicts[answer] == verdicts[chosen]
+  nodes[answer].level >= first and verdicts[answer] == verdicts[chosen]
 }
 
 // Whether every earlier node still means what it did.

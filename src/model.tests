@@ -24,6 +24,25 @@ pub fn random_tree(seed: u32) -> Tree {
   Tree { events }
 }
 
+// Has up to 9 faults too, but most of them belong to one gate, as a device's do.
+pub fn random_assembly(seed: u32) -> Tree {
+  var rng = random.new(seed), events: List<Event> = [:fault], fault_count = 1
+  for _ in 0..2 + rng.below(5) {
+    var inputs: List<EventId> = List.filled_by(rng.below(3), _ => rng.below(events.size))
+    inputs.push(events.size - 1)
+    for _ in 0..min(rng.below(4), 9 - fault_count) {
+      inputs.push(events.size)
+      events.push(:fault)
+      fault_count += 1
+    }
+
+    rng.shuffle(edit inputs)
+    events.push(gate(if rng.chance(0.6) { 1 } else { 1 + rng.below(inputs.size) }, inputs))
+  }
+
+  Tree { events }
+}
+
 // Returns the tree as it is, and then with each of its faults failed in turn.
 pub fn with_each_failed(tree: Tree) -> List<Tree> {
   var trees: List<Tree> = [tree]

@@ -2,6 +2,7 @@
 import ./budget { Budget }
 import ./diagram { Diagram }
 import ./probability { Probability, certain, impossible }
+import ./questions
 import ./tree { EventId, Tree }
 
 // `avoidable` has, by event, how much of `outcome` would go if that fault never occurred.
@@ -10,33 +11,57 @@ pub data Risk { outcome: Probability, avoidable: List<Probability> }
 // The tree's failed fault is certain, so its probability isn't asked for, and none of it is
 // avoidable.
 pub fn assess(tree: Tree, probability_of: fn(EventId) -> Probability, edit budget: Budget) -> Risk {
-  diagram = Diagram(tree, edit budget)
+  diagram = Diagram(tree, questions.written_order(tree), edit budget)
 
+  // How likely it is that any fault of each level occurs, and any of those before each fault.
+  var chances = List.filled(tree.events.size, impossible)
+  var earlier = List.filled(tree.events.size, impossible)
+  for fault, asked_at in diagram.levels {
+    level = asked_at else continue
+    earlier[fault] = chances[level]
+    chances[level] = earlier[fault].plus(earlier[fault].complement().times(probability_of(fault)))
+  }
+
+  // A fault only matters if no other of its level occurs.
+  var (outcome, effects) = weigh(diagram, chances)
+  var avoidable = List.filled(tree.events.size, impossible)
+  for fault, asked_at in reverse diagram.levels {
+    level = asked_at else continue
+    occurs = probability_of(fault)
+    avoidable[fault] = effects[level].times(earlier[fault].complement()).times(occurs)
+    effects[level] = effects[level].times(occurs.complement())
+  }
+
+  Risk { outcome, avoidable }
+}
+
+// Returns how likely the outcome is, and how much likelier it is if each level occurs than if it
+// doesn't.
+fn weigh(diagram: Diagram, chances: [Probability]) -> (Probability, List<Probability>) {
   // How likely the outcome is, once a path has come to each node.
   var onward: List<Probability> = [impossible, certain]
   for node in diagram.nodes[2..] {
-    occurs = probability_of(node.fault)
+    occurs = chances[node.level]
     by_present = occurs.times(onward[node.present])
     by_absent = occurs.complement().times(onward[node.absent])
     onward.push(by_present.plus(by_absent))
   }
 
-  // How likely a path is to come to each node. If a fault never occurred, those that leave its
-  // nodes by `present` would leave by `absent`.
+  // How likely a path is to come to each node.
   var arriving = List.filled(diagram.nodes.size, impossible)
-  var avoidable = List.filled(tree.events.size, impossible)
+  var effects = List.filled(chances.size, impossible)
   arriving[diagram.top] = certain
   for id in reverse 2..diagram.nodes.size {
     node = diagram.nodes[id]
-    occurs = probability_of(node.fault)
+    occurs = chances[node.level]
     by_present = arriving[id].times(occurs)
     by_absent = arriving[id].times(occurs.complement())
     arriving[node.present] = arriving[node.present].plus(by_present)
     arriving[node.absent] = arriving[node.absent].plus(by_absent)
 
     effect = onward[node.present].distance_to(onward[node.absent])
-    avoidable[node.fault] = avoidable[node.fault].plus(by_present.times(effect))
+    effects[node.level] = effects[node.level].plus(arriving[id].times(effect))
   }
 
-  Risk { outcome: onward[diagram.top], avoidable }
+  (onward[diagram.top], effects)
 }

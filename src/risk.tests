@@ -1,5 +1,5 @@
 import ./exact
-import ./model { gate, random_tree }
+import ./model { gate, random_assembly, random_tree }
 import ./tree { Event }
 
 fn assess_written(tree: Tree, numbers: [Text]) -> Risk {
@@ -9,7 +9,7 @@ fn assess_written(tree: Tree, numbers: [Text]) -> Risk {
 }
 
 test "the figures are those from adding up every set of faults exactly" (seed: u32) {
-  tree = random_tree(seed)
+  tree = each(random_tree(seed), random_assembly(seed))
   probabilities = exact.random_probabilities(tree, seed)
   risk = assess_written(tree, probabilities.map(number => number.written()))
   expect "{risk.outcome.figure()}" == exact.outcome(tree, probabilities).printed()
@@ -33,7 +33,7 @@ test "many tiny faults add up, though one minus each is one to 25 digits" {
 }
 
 test "with a failed fault, the figures are those for a probability of one" (seed: u32, which: u8) {
-  tree = random_tree(seed)
+  tree = each(random_tree(seed), random_assembly(seed))
   faults = model.fault_sets(tree, 1)[1..].map(set => set[0])
   failed = faults[Int(which) % faults.size]
   var probabilities = exact.random_probabilities(tree, seed)
@@ -58,4 +58,13 @@ test "assessing takes no work for what's under a settled gate" (seed: u32) {
     pruned = model.pruned(tree) else continue
     expect steps_to_assess(tree) == steps_to_assess(pruned.tree)
   }
+}
+
+test "a settled gate that lists faults first doesn't decide their order" {
+  // Fault 0 has failed, and faults 1 to 40 are in pairs that are 20 apart.
+  pairs = List.filled_by(20, n => gate(2, [1 + n, 21 + n]))
+  settled = gate(1, List.filled_by(41, id => id))
+  top: List<Event> = [settled, gate(1, List.filled_by(20, n => 41 + n)), gate(2, [61, 62])]
+  tree = Tree { events: List.filled(41, Event.fault) + pairs + top, failed: 0 }
+  expect steps_to_assess(tree) < 1_000
 }

@@ -68,7 +68,14 @@ expect_report 0 'Probability of the outcome: 8.65e-1' --rank=200000
 { echo 'outcome top = all {'; rated_faults 200000 1e-30; echo '}'; } > in
 expect_report 0 'Probability of the outcome: 1.00e-6000000' --rank=200000
 
-# Joining these follows a path of 100,000 nodes. Their pairs are too many to list.
+# Joining these follows a path of 100,000 nodes.
+{
+  echo 'outcome top = any { a = new channel, b = new channel }'
+  echo 'part channel = all {'; rated_faults 100000 0.99999; echo '}'
+} > in
+expect_report 0 'Probability of the outcome: 6.00e-1' --rank=5
+
+# Their pairs are too many to list.
 {
   echo 'outcome top = all { a = new channel, b = new channel }'
   echo 'part channel = any {'; rated_faults 100000 1e-5; echo '}'

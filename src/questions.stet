@@ -1,0 +1,72 @@
+// Chooses what a decision diagram asks, and in what order. That decides how large the diagram gets,
+// since each point in it has to remember all that the answers so far still matter for.
+import ./tree { EventId, Standing, Tree }
+
+// A tree's open events, each once.
+pub type Order = List<EventId>
+
+// A question's position in the order. It asks whether any of the faults at that level occurs.
+pub type Level = Size
+
+type Visit = enter(EventId) | leave(EventId)
+
+// Has each gate after its inputs, as they're written. What's under a settled gate has no say in it,
+// so this may go deeper than the outline does, and keeps its own stack.
+pub fn written_order(tree: Tree) -> Order {
+  var is_waiting = tree.standings().map(standing => standing is :open)
+  var order = Order(), pending: List<Visit> = [:enter(tree.outcome())]
+  while pending.pop() is some(visit) {
+    match visit {
+      :leave(id) => order.push(id)
+      :enter(id) => {
+        if not replace(edit is_waiting[id], false) { continue }
+        pending.push(:leave(id))
+        :gate(gate) = tree.events[id] else continue
+        for _, input in reverse gate.inputs { pending.push(:enter(input)) }
+      }
+    }
+  }
+
+  order
+}
+
+// The open gates that have an event as an input.
+type Users = nobody | only(EventId) | several
+
+fn users(tree: Tree, standings: [Standing]) -> List<Users> {
+  var found = List.filled(tree.events.size, Users.nobody)
+  for id, event in tree.events {
+    if standings[id] is not :open { continue }
+    :gate(gate) = event else continue
+    for input in gate.inputs {
+      found[input] = if found[input] == :nobody or found[input] == :only(id) {
+        :only(id)
+      } else {
+        :several
+      }
+    }
+  }
+
+  found
+}
+
+// Returns the level of each open fault in `order`, and none for any other event. Faults that are
+// only used by the same `any` gate share a level, since it makes no difference which of them
+// occurs.
+pub fn levels(tree: Tree, standings: [Standing], order: Order) -> List<Level?> {
+  users_of = users(tree, standings)
+  var levels: List<Level?> = List.filled(tree.events.size, none)
+  var gate_levels: List<Level?> = List.filled(tree.events.size, none)
+  for position, id in order {
+    if tree.events[id] is not :fault or standings[id] is not :open { continue }
+
+    if users_of[id] is :only(user) and tree.events[user] is :gate(gate) and gate.needed == 1 {
+      gate_levels[user] = gate_levels[user] else position
+      levels[id] = gate_levels[user]
+    } else {
+      levels[id] = position
+    }
+  }
+
+  levels
+}
