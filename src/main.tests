@@ -287,10 +287,12 @@ test "if the ranking's work runs out, the rest is printed and the exit code is 3
     Single faults: 1
     """
 
-  // Every `a` comes before every `b`, so the diagram has to remember each set of them.
+  // In either order every `a` comes before every `b`, so the diagram has to remember each set of
+  // them.
   firsts = List.filled_by(12, n => "a{n} = fault @ 0.1").join(" ")
-  pairs = List.filled_by(12, n => "all \{ a{n}, b{n} = fault @ 0.1 }").join(" ")
-  input = "outcome top = any \{ lone = fault @ 0.5, all \{ {firsts} } {pairs} }"
+  seconds = List.filled_by(12, n => "b{n} = fault @ 0.1").join(" ")
+  pairs = List.filled_by(12, n => "all \{ a{n}, b{n} }").join(" ")
+  input = "outcome top = any \{ lone = fault @ 0.5, all \{ {firsts} } all \{ {seconds} } {pairs} }"
   with_tool(() => {
     expect run_command("-s 1 -w 5000", input: input).exit_code == 0
     result = run_command("-s 1 -w 5000 -r 3", input: input)

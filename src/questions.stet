@@ -30,6 +30,36 @@ pub fn written_order(tree: Tree) -> Order {
   order
 }
 
+// Follows the shared causes, and finishes each gate as soon as the last of those under it has been
+// asked about. That suits many small gates over shared causes that are first written elsewhere.
+pub fn shared_first(tree: Tree, written: Order) -> Order {
+  users_of = users(tree, tree.standings())
+
+  // Whatever is shared or is over a shared cause gets a slot, and the rest goes with its one gate.
+  var slots: List<Slot?> = List.filled(tree.events.size, none)
+  for position, id in written {
+    last_shared = inputs_of(tree, id).filter_map(input => slots[input]?.last_shared).max()
+    if last_shared is not none or users_of[id] is not :only(_) {
+      slots[id] = Slot { last_shared: last_shared else position, position }
+    }
+  }
+
+  for _, id in reverse written {
+    for input in inputs_of(tree, id) { slots[input] = slots[input] else slots[id] }
+  }
+
+  written.sorted_by(id => slots[id] else panic("an open event leads to the outcome"))
+}
+
+// These are both positions in the written order.
+data Slot { last_shared: Size, position: Size }
+
+Slot is Ordered
+
+fn inputs_of(tree: Tree, id: EventId) -> [EventId] {
+  if tree.events[id] is :gate(gate) { gate.inputs } else { [] }
+}
+
 // The open gates that have an event as an input.
 type Users = nobody | only(EventId) | several
 

@@ -68,3 +68,42 @@ test "a settled gate that lists faults first doesn't decide their order" {
   tree = Tree { events: List.filled(41, Event.fault) + pairs + top, failed: 0 }
   expect steps_to_assess(tree) < 1_000
 }
+
+test "the figures are as exact in the other order, whichever fault has failed" (
+  seed: u32,
+  which: u8,
+) {
+  trees = model.with_each_failed(each(random_tree(seed), random_assembly(seed)))
+  tree = trees[Int(which) % trees.size]
+  probabilities = exact.random_probabilities(tree, seed)
+  var budget = Budget { steps: 1_000_000 }
+  diagram = Diagram(tree, questions.shared_first(tree, questions.written_order(tree)), edit budget)
+  risk = figures(tree, diagram, fault => {
+    probability.parse(probabilities[fault].written()) else panic("it's in range")
+  })
+
+  expect "{risk.outcome.figure()}" == exact.outcome(tree, probabilities).printed()
+  for id, event in tree.events {
+    is_ranked = event is :fault and tree.failed != id
+    expected = if is_ranked { exact.share(tree, probabilities, id) } else { 0 }
+    expect risk.avoidable[id].thousandths_of(risk.outcome) == expected
+  }
+}
+
+test "the two orders share one allowance, and one order alone gets all of it" {
+  // These 12 pairs are 12 apart, since one gate lists their first faults first.
+  pairs = List.filled_by(12, n => gate(2, [n, 12 + n]))
+  top: List<Event> = [
+    gate(12, List.filled_by(12, n => n)),
+    gate(1, List.filled_by(13, n => 36 - n)),
+  ]
+  paired = Tree { events: List.filled(24, Event.fault) + pairs + top }
+  var budget = Budget { steps: 4_000 }
+  _ = assess(paired, _ => certain, edit budget)
+  expect 0 < budget.steps < 1_000
+
+  vote = Tree { events: List.filled(24, Event.fault) + [gate(9, List.filled_by(24, n => n))] }
+  budget = Budget { steps: steps_to_assess(vote) }
+  _ = assess(vote, _ => certain, edit budget)
+  expect budget.steps == 0
+}

@@ -82,10 +82,18 @@ expect_report 0 'Probability of the outcome: 6.00e-1' --rank=5
 } > in
 expect_report 3 'Probability of the outcome: 4.00e-1' --rank=5
 
-# In the outline's order, these 60 pairs need 2^60 nodes.
+# In the written order, these 60 pairs need 2^60 nodes.
 {
   echo 'outcome top = any { all {'; rated_faults 60 0.1; echo '}'
   seq 60 | sed 's/.*/all { f&, g& = fault @ 0.1 }/'; echo '}'
+} > in
+expect_report 0 'Probability of the outcome: 4.53e-1' --rank=5
+
+# These need as many in the other order too.
+{
+  echo 'outcome top = any { all {'; rated_faults 60 0.1; echo '} all {'
+  rated_faults 60 0.1 | sed 's/^f/g/'; echo '}'
+  seq 60 | sed 's/.*/all { f&, g& }/'; echo '}'
 } > in
 expect_report 3 "The outcome's probability was CUT SHORT by the work limit" --rank=5
 
