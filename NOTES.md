@@ -64,6 +64,7 @@ None.
   even if the failed one causes the outcome alone, since the outline shows them.
 - A value that's less than one part in ten billion below half-way is rounded up. A probability of
   0.9995 or more prints as `1.00e0`, like certainty.
+- Choosing the ranking's orders isn't counted as work, since expanding has paid for each input.
 - The likeliest combinations are listed whatever work is left, and printing the ranking isn't
   counted as work. It mentions each listed combination and each fault at most once more.
 - `--failed` is checked once the tree is expanded. So a mistake in the notation, or a tree that's too

@@ -146,8 +146,23 @@ The report says `CUT SHORT` if either limit stopped the search, and gives the si
 list is whole.
 
 The outcome's probability and the percentages get an allowance of `--max-work` to themselves. If it
-runs out, the report says `CUT SHORT` in their place. examples/device.ft needs under 100,000 steps,
-but each cause that's shared between distant branches can double that.
+runs out, the report says `CUT SHORT` in their place. The faults are taken in the order that they're
+written, with three quarters of the allowance, and then in an order that follows the shared causes,
+with the rest. If those orders are the same, as when nothing is shared, it gets the whole allowance.
+
+**What makes a tree hard to rank** is how many shared causes link its earlier branches to its later
+ones, since each can double the work. Size alone matters much less: examples/device.ft needs under
+100,000 steps. 40 hazards that pick from 20 safeguards at random are ranked, but 60 that pick from
+30 seldom are. Nor are two lists of 25 faults, followed by a gate for each pair. You can try these:
+
+- Write branches that share causes next to each other, and put a gate that lists many shared causes
+  after the small gates that use them.
+- List a safeguard's own faults directly in one `any` gate. If nothing else uses them, they cost
+  about as much as one fault.
+- Rank groups of hazards in files of their own. If the outcome is `any` of them, its probability is
+  at least the largest of theirs, and at most their sum.
+- Raise `--max-work`. That takes about 30 bytes of memory a step, and ten times the work may only
+  allow for three more shared causes.
 
 | Code | Meaning |
 |-|-|
@@ -210,10 +225,12 @@ it, and that what's found is printed correctly.
   gets its part's, and none is ever made up.
 - A tree is only ranked if each of its faults has a probability, or has failed.
 - A tree's decision diagram, from which the outcome's probability is worked out, agrees with the
-  tree on which faults cause the outcome, given any failed fault. No path through it asks about a
-  fault twice. Giving it the right tree and probabilities is only tested, like the arithmetic.
+  tree on which faults cause the outcome, given any failed fault. That holds in either order, and
+  with the faults of an `any` gate asked about together. No path through it asks about a fault
+  twice. Giving it the right tree and probabilities is only tested, like the arithmetic.
 
-That each gate comes after its inputs, and needs one to all of them, is **checked at run time**.
+That each gate comes after its inputs, and needs one to all of them, is **checked at run time**. So
+is that the diagram's order leaves out no fault that it needs.
 
 These are only **tested**:
 
@@ -228,6 +245,8 @@ These are only **tested**:
   report has to have all that it says it has.
 - The ranking's figures, their rounding and their order. For random trees, these are compared with
   adding up every set of faults in exact fractions. The program keeps 25 digits at any magnitude.
+- That trees of 41 and 446 faults, in the shapes of src/devices.tests, are ranked at the default
+  limit. Random ones have to get the same figures when their gates' inputs are shuffled.
 - That ranking changes nothing else in a report, and which missing probability it names.
 - That `--failed` accepts each fault's name, and which problem is reported first. Random reports with
   a failed fault, their common causes and their figures are compared with the same slow models.

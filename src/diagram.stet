@@ -4,8 +4,8 @@ part diagram_proof
 
 import ./budget { Budget }
 import ./families { Scenario, any_scenario }
-import ./questions { Level, Order }
-import ./tree { EventId, Gate, Tree, follows_inputs, occurrences, stays_settled }
+import ./questions { Level, Order, are_levels }
+import ./tree { EventId, Gate, Standing, Tree, follows_inputs, occurrences, stays_settled }
 
 // This covers a node's memory, and the arithmetic that's done on it later.
 const steps_per_node = 2
@@ -76,7 +76,9 @@ pub fn Diagram.new(
       and builder.nodes[no].level == order.size
     invariant every done, node in tops {
       node < builder.nodes.size
-        and if standings[done] is not :dead { builder.verdicts[node] == occurred[done] }
+        and if standings[done] is not :dead {
+          builder.verdicts[node] == as_asked(levels, scenario, occurred, done)
+        }
     }
 
     top = match (standings[id], event) {
@@ -86,12 +88,23 @@ pub fn Diagram.new(
         level = levels[id] else panic("an order has every open event")
         builder.join(level, no, yes, edit budget)
       }
-      (:open, :gate(gate)) => builder.add_gate(gate, tops, positions, edit budget)
+      (:open, :gate(gate)) => {
+        proof gate_agrees(tree, standings, levels, scenario, id, gate)
+        prove gate.inputs.count(input => builder.verdict(tops[input]))
+          == gate.inputs.count(input => as_asked(levels, scenario, occurred, input))
+        builder.add_gate(gate, tops, positions, edit budget)
+      }
+    }
+
+    prove if standings[id] is not :dead {
+      builder.verdict(top) == as_asked(levels, scenario, occurred, id)
     }
 
     tops.push(top)
   }
 
+  proof faults_agree(tree, standings, levels, scenario)
+  prove as_asked(levels, scenario, occurred, tree.outcome()) == occurred[tree.outcome()]
   proof verdict_is_end_of_path(
     builder.nodes,
     builder.verdicts,

@@ -17,6 +17,62 @@ spec fn levels_of(levels: [Level?], faults: [EventId]) -> [Level] {
   faults.filter_map(fault => if fault < levels.size { levels[fault] } else { none })
 }
 
+// What the diagram takes each event to do: a fault with a level occurs if any of that level does.
+spec fn as_asked(levels: [Level?], faults: [EventId], occurred: [Bool], id: Int) -> Bool {
+  if levels.get(id) is some(some(level)) {
+    levels_of(levels, faults).has(level)
+  } else {
+    occurred.get(id) == true
+  }
+}
+
+// That makes no difference to an open gate.
+proof fn gate_agrees(
+  tree: Tree,
+  standings: [Standing],
+  levels: [Level?],
+  faults: [EventId],
+  id: EventId,
+  gate: Gate,
+) {
+  require tree.has_standings(standings), are_levels(tree, standings, levels)
+  require id < tree.events.size, standings[id] is :open, tree.events[id] == :gate(gate)
+
+  spec occurred = occurrences(tree.events, tree.failed, faults)
+  claim occurred[id]
+    == (gate.inputs.count(input => as_asked(levels, faults, occurred, input)) >= gate.needed)
+
+  follows_inputs(tree.events, tree.failed, faults, id)
+  faults_agree(tree, standings, levels, faults)
+  prove occurred[id] == (gate.inputs.count(input => occurred[input]) >= gate.needed)
+  prove every input in gate.inputs {
+    if occurred[input] { as_asked(levels, faults, occurred, input) }
+  }
+
+  if gate.needed == 1 {
+    prove every input in gate.inputs {
+      if as_asked(levels, faults, occurred, input) { gate.inputs.any(other => occurred[other]) }
+    }
+  } else {
+    prove every input in gate.inputs {
+      as_asked(levels, faults, occurred, input) == occurred[input]
+    }
+  }
+}
+
+// A fault with a level isn't the failed one.
+proof fn faults_agree(tree: Tree, standings: [Standing], levels: [Level?], faults: [EventId]) {
+  require tree.has_standings(standings), are_levels(tree, standings, levels)
+  claim every id, level in levels {
+    if level is not none {
+      occurrences(tree.events, tree.failed, faults)[id] == faults.has(id)
+    }
+  } by {
+    follows_inputs(tree.events, tree.failed, faults, id)
+    follows_inputs(tree.events, tree.failed, [], id)
+  }
+}
+
 spec fn is_ordered(nodes: [Node]) -> Bool {
   nodes.size >= 2 and nodes[no].level == nodes[yes].level and every id in 2..nodes.size {
     node = nodes[id]

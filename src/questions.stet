@@ -1,5 +1,7 @@
 // Chooses what a decision diagram asks, and in what order. That decides how large the diagram gets,
 // since each point in it has to remember all that the answers so far still matter for.
+part questions_proof
+
 import ./tree { EventId, Standing, Tree }
 
 // A tree's open events, each once.
@@ -64,11 +66,19 @@ fn inputs_of(tree: Tree, id: EventId) -> [EventId] {
 type Users = nobody | only(EventId) | several
 
 fn users(tree: Tree, standings: [Standing]) -> List<Users> {
+  proved require standings.size == tree.events.size
+  claim are_users(tree, standings, result, tree.events.size)
+
   var found = List.filled(tree.events.size, Users.nobody)
   for id, event in tree.events {
+    invariant are_users(tree, standings, found, id)
+
     if standings[id] is not :open { continue }
     :gate(gate) = event else continue
-    for input in gate.inputs {
+    for at, input in gate.inputs {
+      invariant are_users(tree, standings, found, id)
+      invariant every done in gate.inputs[..at] { is_counted(found[done], id) }
+
       found[input] = if found[input] == :nobody or found[input] == :only(id) {
         :only(id)
       } else {
@@ -84,10 +94,31 @@ fn users(tree: Tree, standings: [Standing]) -> List<Users> {
 // only used by the same `any` gate share a level, since it makes no difference which of them
 // occurs.
 pub fn levels(tree: Tree, standings: [Standing], order: Order) -> List<Level?> {
+  proved require standings.size == tree.events.size
+  claim are_levels(tree, standings, result)
+  claim every level in result {
+    if level is some(at) { at < order.size }
+  }
+
   users_of = users(tree, standings)
   var levels: List<Level?> = List.filled(tree.events.size, none)
   var gate_levels: List<Level?> = List.filled(tree.events.size, none)
   for position, id in order {
+    invariant levels.size == tree.events.size and gate_levels.size == tree.events.size
+    invariant every fault, level in levels {
+      if level is some(at) {
+        tree.events[fault] is :fault
+          and standings[fault] is :open
+          and at < position
+          and (order[at] == fault
+            or (is_own(tree, users_of[fault]) and users_of[order[at]] == users_of[fault]))
+      }
+    }
+
+    invariant every user, level in gate_levels {
+      if level is some(at) { at < position and users_of[order[at]] == :only(user) }
+    }
+
     if tree.events[id] is not :fault or standings[id] is not :open { continue }
 
     if users_of[id] is :only(user) and tree.events[user] is :gate(gate) and gate.needed == 1 {
