@@ -190,6 +190,17 @@ test "any other `#` begins a comment, or is part of a comment or a description" 
   })
 }
 
+test "a direction mark in a description is refused by its code" with scenarios {
+  input = "outcome leak = any \{ valve = fault \"Valve\u{200f} leaks\" }\n"
+  with_tool(() => {
+    expect run_command("", input: input) == CommandResult {
+      exit_code: 1,
+      stderr: "faulttree: standard input:1:42: a description can't have a tab, "
+        + "a control character or a direction mark. The character here is U+200F\n",
+    }
+  })
+}
+
 test "unreadable input and bad options exit with 2" with scenarios {
   with_tool(() => {
     expect run_command("x")
