@@ -68,6 +68,36 @@ test "a description can't have a character that would rewrite the report on a te
     == "1:20: a description can't have a tab or a control character"
 }
 
+fn code_of(c: Char) -> Text { "U+{Int(c).to_radix(16, 4).upper_ascii()}" }
+
+test "a description refuses just the characters that are unsafe to print, and names each" {
+  for number in 0..=0x10ffff {
+    c = Char.of(u32(number)) else continue
+    if c is '"' | '\\' | '\n' { continue }
+
+    message = refusal("outcome a = fault \"b{c}c\"")
+    expect if c.is_unsafe_to_print() {
+      message.ends_with(code_of(c))
+    } else {
+      message == "accepted"
+    }
+  }
+}
+
+test "a character that can't be seen is named wherever a refusal points at it" {
+  c = each('\u{0}', '\u{a0}', '\u{200b}', '\u{200f}', '\u{2028}', '\u{feff}')
+  text = `
+    part p(x) = at least 1 "P" { x } # c
+    outcome a = any { b = new p(c), b.d, c = fault "C" @ 0.5 }
+    `
+
+  for at in 0..=text.size {
+    _ = parse("{text[..at]}{c}{text[at..]}") catch mistake {
+      if mistake.at == at { expect mistake.message.ends_with(code_of(c)) }
+    }
+  }
+}
+
 expect refusal("a = fault")
   == "1:10: there's no outcome. Write one as `outcome NAME = any \{ ... }`"
 
