@@ -49,7 +49,9 @@ None.
   is named there, and its part isn't.
 - A gate that has no inputs, or fewer than it needs, is refused, and so is `at least 0`.
 - An instance has its part's description, unless it's given its own.
-- A description is one line with no tabs or control characters. `\"` and `\\` are its only escapes.
+- A description is one line. `\"` and `\\` are its only escapes.
+- Outside a description too, a refusal that points at a control character, a direction mark or an
+  unusual space names it.
 - A tree that's more than 1,000 levels deep may be refused, since it could overflow the stack.
   Levels are counted as in the outline, where a shared subtree is only written out the first time.
 - Input is UTF-8, and may have a byte-order mark and CR LF line ends. After a `#`, any other

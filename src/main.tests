@@ -137,7 +137,7 @@ test "a fault on the line after a comment isn't lost to a lone CR" with scenario
     expect run_command("", input: input) == CommandResult {
       exit_code: 1,
       stderr: "faulttree: standard input:2:38: a comment's line has to end with LF or CR LF, "
-        + "and this is another kind of line break\n",
+        + "and this is another kind of line break. The character here is U+000D\n",
     }
   })
 }

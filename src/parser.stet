@@ -34,11 +34,15 @@ pub fn parse(text: Str) -> Document {
   claim if succeeds { finds_each_definition(result) and finds_nothing_else(result) }
   claim if succeeds { finds_each_part(result.parts, result.part_names) }
 
-  check_comment_ends(text)
-  check_comment_starts(text)
   var parser = Parser { input: scan.new(text, scan.Comments { line: "#" }) }
-  outcome = parser.read_file() catch TooDeep(_) {
-    fail parser.mistake("gates are nested more than {max_levels.with_commas()} deep")
+  outcome = {
+    check_comment_ends(text)
+    check_comment_starts(text)
+    parser.read_file() catch TooDeep(_) {
+      fail parser.mistake("gates are nested more than {max_levels.with_commas()} deep")
+    }
+  } catch mistake {
+    fail with_unseen_named(mistake, text)
   }
 
   Document {
@@ -48,6 +52,15 @@ pub fn parse(text: Str) -> Document {
     part_names: take parser.part_names,
     outcome,
   }
+}
+
+// A line and a column are little help where an editor shows nothing.
+fn with_unseen_named(take mistake: Mistake, text: Str) -> Mistake {
+  if text[mistake.at..].chars.first() is some(c) and (c.is_unsafe_to_print() or "{c}".is_blank()) {
+    mistake.message.add(". The character here is U+{Int(c).hex(4).upper_ascii()}")
+  }
+
+  mistake
 }
 
 // A comment runs to the next LF. Some editors start a line at other characters too, and would show
@@ -329,6 +342,10 @@ fn Parser.read_description(edit self) -> Text? {
       description.push('\\')
     } else {
       fail match @input.peek() {
+        some('\r') if not @input.rest.starts_with("\r\n") => Mistake {
+          at,
+          message: "this description has no closing quote on its line, which ends at U+000D",
+        }
         none | some('\n' | '\r') => Mistake {
           at,
           message: "this description has no closing quote on its line",
@@ -336,7 +353,7 @@ fn Parser.read_description(edit self) -> Text? {
         some('\\') => Mistake { at: @input.offset(), message: "write a backslash as `\\\\`" }
         else => Mistake {
           at: @input.offset(),
-          message: "a description can't have a tab or a control character",
+          message: "a description can't have a tab, a control character or a direction mark",
         }
       }
     }

@@ -63,9 +63,10 @@ test "no reserved word can be a name" {
 }
 
 test "a description can't have a character that would rewrite the report on a terminal" {
-  control = each("\u{0}", "\u{8}", "\u{1b}", "\u{7f}", "\u{9b}", "\u{202e}")
+  control = each('\u{0}', '\u{8}', '\u{1b}', '\u{7f}', '\u{9b}', '\u{202e}')
   expect refusal("outcome a = fault \"{control}\"")
-    == "1:20: a description can't have a tab or a control character"
+    == "1:20: a description can't have a tab, a control character or a direction mark. "
+      + "The character here is {code_of(control)}"
 }
 
 fn code_of(c: Char) -> Text { "U+{Int(c).to_radix(16, 4).upper_ascii()}" }
@@ -129,10 +130,14 @@ expect refusal("outcome a = at least 9 \{ b c }")
 expect refusal("outcome a = fault \"b\n\"")
   == "1:19: this description has no closing quote on its line"
 
+expect refusal("outcome a = fault \"b\r\n\"")
+  == "1:19: this description has no closing quote on its line"
+
 expect refusal(`outcome a = fault "\n"`) == "1:20: write a backslash as `\\\\`"
 
 expect refusal("outcome a = fault \"\t\"")
-  == "1:20: a description can't have a tab or a control character"
+  == "1:20: a description can't have a tab, a control character or a direction mark. "
+    + "The character here is U+0009"
 
 expect refusal("part p = fault\npart p = fault") == "2:6: there's already a part `p`, on line 1"
 expect refusal("part p = new q") == "1:10: expected `fault`, `all`, `any` or `at least`"
