@@ -201,6 +201,36 @@ test "a direction mark in a description is refused by its code" with scenarios {
   })
 }
 
+test "a description that's empty or only spaces counts as none" with scenarios {
+  input = `
+    outcome leak = any "" { seal = fault "", hose = fault "  ", inlet = new valve "" }
+    part valve = fault "The valve leaks"
+    `
+
+  expected = """
+    Outcome: leak
+    The tree has 3 faults and 1 gate.
+
+    The search is complete. Every smallest combination is listed, of any size.
+
+    Single faults: 3
+      C1 seal (1.1)
+      C2 hose (1.2)
+      C3 inlet: The valve leaks (1.3)
+
+    Outline
+      1 leak [ANY of]
+        1.1 seal [fault]
+        1.2 hose [fault]
+        1.3 inlet: The valve leaks [instance of valve, fault]
+
+    """
+
+  with_tool(() => {
+    expect run_command("", input: input) == CommandResult { stdout: expected }
+  })
+}
+
 test "unreadable input and bad options exit with 2" with scenarios {
   with_tool(() => {
     expect run_command("x")
