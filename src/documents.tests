@@ -106,7 +106,7 @@ fn Author.definition(edit self, levels: Int) -> Written {
 fn Author.fault(edit self) -> Written {
   description = @description()
   var fault = Written {
-    text: "fault{quoted(description)}",
+    text: "fault{@quoted(description)}",
     cause: Cause { label: label(description) },
   }
 
@@ -141,7 +141,7 @@ fn Author.gate(edit self, levels: Int, is_body: Bool) -> Written {
 
   description = @description()
   Written {
-    text: "{words}{quoted(description)} \{ {@listed(inputs)} }",
+    text: "{words}{@quoted(description)} \{ {@listed(inputs)} }",
     cause: Cause {
       label: Label { ..label(description), rule },
       needed,
@@ -178,7 +178,7 @@ fn Author.instance(edit self) -> Written {
   var cause = substitute(part.body, @full_name(name), arguments)
   cause.label.part = part.name
   if description is not none { cause.label.description = description }
-  text = "new ~{part.name}{@parenthesized(arguments)}{quoted(description)}"
+  text = "new ~{part.name}{@parenthesized(arguments)}{@quoted(description)}"
   var instance = Written { text, cause }
   if part.body.inputs.is_empty() and @rng.chance(0.4) { @add_probability(edit instance) }
   @define(name, instance)
@@ -228,8 +228,10 @@ fn Author.listed(edit self, items: [Written]) -> Text {
   items.map(item => item.text).join(separator)
 }
 
-fn quoted(description: Text?) -> Text {
-  if description is some(text) { " \"{text}\"" } else { "" }
+// Having no description may be written as a blank one.
+fn Author.quoted(edit self, description: Text?) -> Text {
+  if description is some(text) { return " \"{text}\"" }
+  if @rng.chance(0.2) { " \"{" ".repeat(@rng.below(3))}\"" } else { "" }
 }
 
 fn label(description: Text?) -> Label { Label { name: none, description, rule: none, part: none } }
