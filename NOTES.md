@@ -48,7 +48,8 @@ None.
   are still checked, but a circle among them isn't refused. An instance that's only reached by a dot
   is named there, and its part isn't.
 - A gate that has no inputs, or fewer than it needs, is refused, and so is `at least 0`.
-- An instance has its part's description, unless it's given its own.
+- An instance has its part's description, unless it's given its own that isn't blank. No-break and
+  zero-width spaces count as blank too.
 - A description is one line. `\"` and `\\` are its only escapes.
 - Outside a description too, a refusal that points at a control character, a direction mark or an
   unusual space names it.

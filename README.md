@@ -64,7 +64,8 @@ ASCII letters, digits, `_` and `-`, and its case matters. Names that are unknown
 are refused, and so is anything in the tree that causes itself.
 
 A description can't have a tab, a control character or a mark of text direction, which pasted Hebrew
-or Arabic often has. The refusal names the character, as in `U+200F`.
+or Arabic often has. The refusal names the character, as in `U+200F`. A description that's empty, or
+only spaces, counts as none.
 
 `#` begins a comment, but is refused directly after a letter, a digit, `_` or `-`, as in `valve#2`.
 **Take care: `valve #2` is still the name `valve` and a comment,** so the rest of its line isn't

@@ -326,7 +326,7 @@ fn Parser.read_name(edit self, wanted: Str) -> Name {
   Name { at, text: name }
 }
 
-// Returns none if no description begins here.
+// Returns none if no description begins here, or it's blank.
 fn Parser.read_description(edit self) -> Text? {
   at = @next_offset()
   if not @input.eat("\"") { return none }
@@ -334,7 +334,9 @@ fn Parser.read_description(edit self) -> Text? {
   var description = ""
   loop {
     description.add(@input.eat_chars_while(c => c is not '"' | '\\' and not c.is_unsafe_to_print()))
-    if @input.eat("\"") { return description }
+    if @input.eat("\"") {
+      return if description.is_blank() { none } else { description }
+    }
 
     if @input.eat("\\\"") {
       description.push('"')

@@ -46,6 +46,11 @@ test "a `#` is found to touch a word whatever description or comment comes befor
 expect refusal("outcome a = any \{ b = fault \"b#1\n c = fault \"c#2\" }")
   == "1:29: this description has no closing quote on its line"
 
+test "a description of only unusual spaces is none, and any other keeps its spaces" {
+  expect parse("outcome a = fault \"\u{a0} \u{200b}\"").definitions[0].description is none
+  expect parse(`outcome a = fault " b "`).definitions[0].description == " b "
+}
+
 test "a name may begin with a reserved word" {
   expect refusal("outcome any-leak = any \{ alarm = fault, at_rest = fault, faulty = fault }")
     == "accepted"
