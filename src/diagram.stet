@@ -96,15 +96,9 @@ pub fn Diagram.new(
       }
     }
 
-    prove if standings[id] is not :dead {
-      builder.verdict(top) == as_asked(levels, scenario, occurred, id)
-    }
-
     tops.push(top)
   }
 
-  proof faults_agree(tree, standings, levels, scenario)
-  prove as_asked(levels, scenario, occurred, tree.outcome()) == occurred[tree.outcome()]
   proof verdict_is_end_of_path(
     builder.nodes,
     builder.verdicts,

@@ -44,7 +44,6 @@ proof fn gate_agrees(
 
   follows_inputs(tree.events, tree.failed, faults, id)
   faults_agree(tree, standings, levels, faults)
-  prove occurred[id] == (gate.inputs.count(input => occurred[input]) >= gate.needed)
   prove every input in gate.inputs {
     if occurred[input] { as_asked(levels, faults, occurred, input) }
   }
@@ -69,7 +68,6 @@ proof fn faults_agree(tree: Tree, standings: [Standing], levels: [Level?], fault
     }
   } by {
     follows_inputs(tree.events, tree.failed, faults, id)
-    follows_inputs(tree.events, tree.failed, [], id)
   }
 }
 

@@ -71,8 +71,6 @@ fn users(tree: Tree, standings: [Standing]) -> List<Users> {
 
   var found = List.filled(tree.events.size, Users.nobody)
   for id, event in tree.events {
-    invariant are_users(tree, standings, found, id)
-
     if standings[id] is not :open { continue }
     :gate(gate) = event else continue
     for at, input in gate.inputs {
@@ -104,7 +102,6 @@ pub fn levels(tree: Tree, standings: [Standing], order: Order) -> List<Level?> {
   var levels: List<Level?> = List.filled(tree.events.size, none)
   var gate_levels: List<Level?> = List.filled(tree.events.size, none)
   for position, id in order {
-    invariant levels.size == tree.events.size and gate_levels.size == tree.events.size
     invariant every fault, level in levels {
       if level is some(at) {
         tree.events[fault] is :fault

@@ -38,7 +38,8 @@ fn figures(tree: Tree, diagram: Diagram, probability_of: fn(EventId) -> Probabil
     chances[level] = earlier[fault].plus(earlier[fault].complement().times(probability_of(fault)))
   }
 
-  // A fault only matters if no other of its level occurs.
+  // A fault only matters if no other of its level occurs. Each is taken out of its level's effect
+  // in turn, for those before it.
   var (outcome, effects) = weigh(diagram, chances)
   var avoidable = List.filled(tree.events.size, impossible)
   for fault, asked_at in reverse diagram.levels {

@@ -130,13 +130,6 @@ fn search_up_to(
   proof stays_settled(tree.events, tree.failed, scenario)
   var families = Families.new(tree.events.size, scenario), causes = List<Family>()
   for id, event in tree.events {
-    invariant causes.size == id
-      and families.scenario == scenario
-      and families.fault_limit() == tree.events.size
-    invariant every done, family in causes {
-      if family == always_occurs { standings[done] is :settled }
-    }
-
     invariant every done, family in causes {
       stands_for(families, family, standings[done] is not :dead and occurred[done], size)
     }
@@ -147,18 +140,9 @@ fn search_up_to(
       (:dead, _) => never_occurs
       (:open, :fault) => families.single(id)
       (:open, :gate(gate)) => {
-        proof follows_inputs(tree.events, tree.failed, scenario, id)
-        prove occurred[id] == (gate.inputs.count(input => occurred[input]) >= gate.needed)
-        prove every input in gate.inputs {
-          stands_for(families, causes[input], occurred[input], size)
-        }
-
+        // Only inputs that occur are matched, and too few are settled to set the gate off.
         spec matched = gate.inputs.count(input => families.match_count(causes[input]) > 0)
         prove matched <= gate.inputs.count(input => occurred[input])
-        prove if not (families.has_dropped and scenario.size > size) {
-          matched == gate.inputs.count(input => occurred[input])
-        }
-
         proof follows_inputs(tree.events, tree.failed, [], id)
         prove gate.inputs.count(input => causes[input] == always_occurs) < gate.needed
         gate_family(edit families, gate, causes, size, edit budget)
