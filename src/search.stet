@@ -130,6 +130,14 @@ fn search_up_to(
   proof stays_settled(tree.events, tree.failed, scenario)
   var families = Families.new(tree.events.size, scenario), causes = List<Family>()
   for id, event in tree.events {
+    // Each event so far has a family, and only a settled one has the empty combination.
+    invariant causes.size == id
+      and families.scenario == scenario
+      and families.fault_limit() == tree.events.size
+    invariant every done, family in causes {
+      if family == always_occurs { standings[done] is :settled }
+    }
+
     invariant every done, family in causes {
       stands_for(families, family, standings[done] is not :dead and occurred[done], size)
     }
@@ -140,9 +148,18 @@ fn search_up_to(
       (:dead, _) => never_occurs
       (:open, :fault) => families.single(id)
       (:open, :gate(gate)) => {
-        // Only inputs that occur are matched, and too few are settled to set the gate off.
+        // The gate occurs if enough of its inputs do, and none of those is dead.
+        proof follows_inputs(tree.events, tree.failed, scenario, id)
+        prove occurred[id] == (gate.inputs.count(input => occurred[input]) >= gate.needed)
+
+        // Only inputs that occur are matched, and all of them are unless something was dropped.
         spec matched = gate.inputs.count(input => families.match_count(causes[input]) > 0)
         prove matched <= gate.inputs.count(input => occurred[input])
+        prove if not (families.has_dropped and scenario.size > size) {
+          matched == gate.inputs.count(input => occurred[input])
+        }
+
+        // Too few inputs are settled to set the gate off.
         proof follows_inputs(tree.events, tree.failed, [], id)
         prove gate.inputs.count(input => causes[input] == always_occurs) < gate.needed
         gate_family(edit families, gate, causes, size, edit budget)
