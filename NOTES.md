@@ -1,7 +1,10 @@
 # Notes
 
 ## Open questions
-None.
+- The ranking's second order takes a quarter of its allowance, since the limit isn't to be raised.
+  So a tree that needs over three quarters in the written order, and that the second order doesn't
+  suit, is CUT SHORT until `--max-work` is raised by a third. Should the second order get an
+  allowance of its own instead?
 
 ## Rules that must always hold
 1. **No combination is missed.** If some faults cause the outcome, and there are no more of them than
@@ -77,6 +80,6 @@ None.
   name may begin with `-`.
 - What's under a settled gate still counts as work to expand and to outline, but not to search, rank
   or trace. An event that also has another way to the outcome keeps the number under which the
-  outline writes it out, even if that's under the settled gate.
+  outline writes it out, even if that's under the settled gate, and is searched in that order.
 - If the tree can be expanded, no limit hides that the failed fault causes the outcome alone. Finding
   that out, finding its name and printing the `Already failed` line aren't counted as work.

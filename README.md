@@ -132,7 +132,8 @@ alarm above, `--failed main.coil` gives:
 - A gate that it sets off alone, like `main`, is *settled*. The search, the ranking and the common
   causes take that gate as having occurred, with nothing under it. A fault or gate that also has a
   way to the outcome through no settled gate, like `supply`, still counts in full. The outline and
-  the counts of faults and gates are the whole tree's, and its other faults still need probabilities.
+  the counts of faults and gates are the whole tree's, and its other faults still need
+  probabilities.
 - The outline marks the failed fault, as in `[fault, FAILED]`.
 - With `--rank`, every figure takes it as certain. It needs no probability, and isn't ranked.
 - If it's enough by itself, the report says `This fault alone causes the outcome.`, and goes straight
@@ -152,7 +153,7 @@ list is whole.
 The outcome's probability and the percentages get an allowance of `--max-work` to themselves. If it
 runs out, the report says `CUT SHORT` in their place. The faults are taken in the order that they're
 written, with three quarters of the allowance, and then in an order that follows the shared causes,
-with the rest. If those orders are the same, as when nothing is shared, it gets the whole allowance.
+with the rest. If the two are the same, as when nothing is shared, the first gets it all.
 
 **What makes a tree hard to rank** is how many shared causes link its earlier branches to its later
 ones, since each can double the work. Size alone matters much less: examples/device.ft needs under
