@@ -1,18 +1,7 @@
 // These tests run the real main on a simulated machine.
 import tasks
 import server/scenarios { CommandResult, run_command, write_file }
-
-const alarm = `
-  outcome silent = all "No alarm sounds" {
-    any "The speaker is silent" { speaker = fault "Open coil", supply }
-    any { buzzer = fault, supply }
-  }
-  supply = fault "The 5 V rail fails"
-  `
-
-fn with_tool(scene: fn()) {
-  scenarios.run(main, autostart: false, files: [("alarm.ft", alarm)], scene)
-}
+import ./tool { alarm, with_tool }
 
 test "a whole report, from a file or from standard input" with scenarios {
   expected = """
@@ -46,6 +35,59 @@ test "a whole report, from a file or from standard input" with scenarios {
 
     from_windows = byte_order_mark + alarm.replace("\n", "\r\n")
     expect run_command("", input: from_windows) == CommandResult { stdout: expected }
+  })
+}
+
+test "a file from Windows may have escapes, and instances that depend on each other"
+    with scenarios {
+  text = `
+    outcome missed = all "No monitor sees the \"runaway\"" {
+      primary = new monitor(mains, backup.clock)
+      backup = new monitor(battery, primary.clock)
+    }
+    part monitor(supply, other_clock) = any { supply, all { clock = fault "Slow \\ stopped", other_clock } }
+    part valve = fault
+    mains = fault
+    battery = fault
+    `
+
+  expected = """
+    Outcome: missed: No monitor sees the "runaway"
+    The tree has 4 faults and 5 gates.
+    Defined, but not in the tree: part valve
+
+    The search is complete. Every smallest combination is listed, of any size.
+
+    Single faults: none
+
+    Combinations of 2 faults: 2
+      C1 mains (1.1.1)
+       + battery (1.2.1)
+      C2 primary.clock: Slow \\ stopped (1.1.2.1)
+       + backup.clock: Slow \\ stopped (1.1.2.2)
+       ! Common cause: primary.clock is behind 1.1 and 1.2, which gate 1 counts as separate.
+       ! Common cause: backup.clock is behind 1.1 and 1.2, which gate 1 counts as separate.
+
+    Combinations of 3 faults: none
+
+    Outline
+      1 missed: No monitor sees the "runaway" [ALL of]
+        1.1 primary [instance of monitor, ANY of]
+          1.1.1 mains [fault]
+          1.1.2 [ALL of]
+            1.1.2.1 primary.clock: Slow \\ stopped [fault, shared]
+            1.1.2.2 backup.clock: Slow \\ stopped [fault, shared]
+        1.2 backup [instance of monitor, ANY of]
+          1.2.1 battery [fault]
+          1.2.2 [ALL of]
+            1.2.2.1 backup.clock: Slow \\ stopped [shared, see 1.1.2.2]
+            1.2.2.2 primary.clock: Slow \\ stopped [shared, see 1.1.2.1]
+
+    """
+
+  input = byte_order_mark + text.replace("\n", "\r\n") + "\r\n"
+  with_tool(() => {
+    expect run_command("", input: input) == CommandResult { stdout: expected }
   })
 }
 

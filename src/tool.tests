@@ -1,0 +1,15 @@
+// Runs the real main on a simulated machine, for main.tests and the main_*.tests files.
+import server/scenarios
+import ./main as command
+
+pub const alarm = `
+  outcome silent = all "No alarm sounds" {
+    any "The speaker is silent" { speaker = fault "Open coil", supply }
+    any { buzzer = fault, supply }
+  }
+  supply = fault "The 5 V rail fails"
+  `
+
+pub fn with_tool(scene: fn()) {
+  scenarios.run(command.main, autostart: false, files: [("alarm.ft", alarm)], scene)
+}
