@@ -1,7 +1,8 @@
 // Random trees of two shapes that real devices have, at their real sizes.
 import random
+import ./analysis { Request }
+import ./job
 import ./parser
-import ./report
 
 // With no `rng`, each gate's inputs are written in the order that they're given.
 type Writer { rng: random.Rng? }
@@ -50,8 +51,8 @@ fn shared_safeguards(seed: u32, take writer: Writer) -> Text {
 // Returns the outcome's probability and each fault's percentage, at the default work limit.
 fn figures(text: Str) -> List<Text> {
   var found = List<Text>()
-  limits = report.Limits { max_size: 1, max_work: 10_000_000, rank: 1_000 }
-  work = report.write(parser.parse(text), limits, line => {
+  request = Request { max_size: 1, max_work: 10_000_000, rank: 1_000 }
+  work = job.run(parser.parse(text), request, line => {
     if line.starts_with("Probability") or line.has('%') { found.push(line.cut('(').0) }
   })
 

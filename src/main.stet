@@ -3,10 +3,11 @@ import cli
 import io
 import scan
 import system
+import ./analysis { Request, WrongOption }
+import ./job
 import ./notation { Mistake }
 import ./parser
 import ./ranking
-import ./report
 import ./search { MaxSize }
 
 // Finds the smallest combinations of faults that cause a fault tree's outcome, and outlines the
@@ -39,9 +40,9 @@ table Exit     | code: u8 {
 
 const byte_order_mark = "\u{feff}"
 
-fn analyze(text: Str, options: Options) -> Exit {
+fn print_report(text: Str, options: Options) -> Exit {
   document = parser.parse(text)
-  limits = report.Limits {
+  request = Request {
     max_size: options.max_size,
     max_work: options.max_work,
     rank: options.rank,
@@ -50,7 +51,7 @@ fn analyze(text: Str, options: Options) -> Exit {
 
   var exit = Exit.done
   io.with_stdout(add => {
-    work = report.write(document, limits, line => add("{line}\n"))
+    work = job.run(document, request, line => add("{line}\n"))
     if work is :ran_out { exit = :out_of_work }
   })
 
@@ -79,13 +80,13 @@ fn main() -> u8 {
 
   whole = bytes.utf8() else return complain(:unreadable, "{source}: the text isn't UTF-8")
   text = whole.trim_prefix(byte_order_mark)
-  exit = analyze(text, options) catch failure {
+  exit = print_report(text, options) catch failure {
     return match failure {
       Mistake(mistake) => {
         position = scan.position(text, mistake.at)
         complain(:mistake, "{source}:{position.line}:{position.column}: {mistake.message}")
       }
-      report.WrongOption(wrong) => complain(:wrong_option, wrong.message)
+      WrongOption(wrong) => complain(:wrong_option, wrong.message)
       io.Error(e) => complain(:output_lost, "the report is incomplete: {e.text()}")
     }
   }

@@ -315,9 +315,9 @@ test "damaged input gives a report or a mistake, and never a crash or a hang" (
   if new_byte is some(byte) { input[index] = byte } else { input.truncate(index) }
   text = input.utf8_lossy()
   _ = tasks.isolated(limits: tasks.Limits { cpu: :total(5s), memory: 1 << 28 }, () => {
-    limits = report.Limits { max_size: 4, max_work: 100_000 }
+    request = Request { max_size: 4, max_work: 100_000 }
     var lines = 0
-    _ = report.write(parser.parse(text), limits, _ => lines += 1) catch Mistake(mistake) {
+    _ = job.run(parser.parse(text), request, _ => lines += 1) catch Mistake(mistake) {
       expect lines == 0 and mistake.at <= text.size
     }
   })

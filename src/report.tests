@@ -1,8 +1,12 @@
+import ./common_causes { CommonCause }
 import ./documents { Cause, Sample, random_document }
 import ./exact { Exact }
+import ./job { Work }
 import ./model
-import ./notation { Mistake }
+import ./notation { Document, Mistake }
 import ./parser
+import ./ranking
+import ./search { MaxSize }
 import ./tree { Event, EventId, Tree }
 
 fn report_lines(
@@ -12,8 +16,8 @@ fn report_lines(
   failed: [Text] = [],
 ) -> List<Text> {
   var lines = List<Text>()
-  limits = Limits { max_size, max_work: 1_000_000, rank, failed }
-  work = write(parser.parse(text), limits, line => lines.push(line))
+  request = Request { max_size, max_work: 1_000_000, rank, failed }
+  work = job.run(parser.parse(text), request, line => lines.push(line))
   expect work == :enough
   lines
 }
@@ -263,9 +267,9 @@ fn number_after(lines: [Text], words: Str) -> Int? {
 
 // Expects that a report with this much work has all that it says it has, compared with the report
 // `whole`, and that the caller is told of a limit exactly when the reader is.
-fn expect_honest(document: Document, limits: Limits, whole: [Text]) -> Work {
+fn expect_honest(document: Document, request: Request, whole: [Text]) -> Work {
   var lines = List<Text>()
-  work = write(document, limits, line => lines.push(line))
+  work = job.run(document, request, line => lines.push(line))
   expect (work == :ran_out) == lines.any(line => line.contains("CUT SHORT by the work limit"))
   if work == :enough { expect lines == whole }
   if lines.any(line => line.contains("nothing was searched")) { return work }
@@ -273,7 +277,7 @@ fn expect_honest(document: Document, limits: Limits, whole: [Text]) -> Work {
   covered = if lines.any(line => line.contains("Not even the search for single faults")) {
     0
   } else {
-    number_after(lines, "The list is whole up to ") else limits.max_size
+    number_after(lines, "The list is whole up to ") else request.max_size
   }
 
   first_untraced = number_after(lines, "by the work limit, from C") else Int.max_value()
@@ -300,13 +304,13 @@ fn expect_honest_at_any_limit(text: Str, max_size: MaxSize, failed: [Text] = [])
   document = parser.parse(text)
   whole = report_lines(text, max_size, failed: failed)
   var low = 0, high = 0
-  while expect_honest(document, Limits { max_size, max_work: high, failed }, whole) == :ran_out {
+  while expect_honest(document, Request { max_size, max_work: high, failed }, whole) == :ran_out {
     (low, high) = (high, high + 20 + high / 4)
   }
 
   while high - low > 1 {
     middle = (low + high) / 2
-    match expect_honest(document, Limits { max_size, max_work: middle, failed }, whole) {
+    match expect_honest(document, Request { max_size, max_work: middle, failed }, whole) {
       :ran_out => low = middle
       :enough => high = middle
     }
@@ -348,8 +352,8 @@ test "a report has all that it says it has when printing is what runs out of wor
 
 test "a long description that the outline repeats counts as work each time" {
   text = "outcome top = any \{ s = fault \"{"x".repeat(100_000)}\" {"s ".repeat(1_000)} }"
-  limits = Limits { max_size: 1, max_work: 100_000 }
-  expect write(parser.parse(text), limits, _ => {}) == :ran_out
+  request = Request { max_size: 1, max_work: 100_000 }
+  expect job.run(parser.parse(text), request, _ => {}) == :ran_out
 }
 
 // The bytes in a report. Common causes are apart, since they have their own allowance of work.
@@ -357,7 +361,7 @@ data Printed { causes: Int = 0, rest: Int = 0 }
 
 fn measure(document: Document, max_work: Size) -> Printed {
   var printed = Printed {}
-  _ = write(document, Limits { max_size: 3, max_work }, line => {
+  _ = job.run(document, Request { max_size: 3, max_work }, line => {
     if line.trim_start().starts_with("!") {
       printed.causes += line.size
     } else {
@@ -507,10 +511,10 @@ test "at any limits, ranking adds the exact figures to a report, and changes not
   document = parser.parse(notation_for(tree, probabilities))
   rank = 1 + Int(length) % 12
   for max_work in [150, 300, 600, 1_000_000] {
-    limits = Limits { max_size: 1 + size % 5, max_work }
+    request = Request { max_size: 1 + size % 5, max_work }
     var plain = List<Text>(), lines = List<Text>()
-    plain_work = write(document, limits, line => plain.push(line))
-    work = write(document, Limits { ..limits, rank }, line => lines.push(line))
+    plain_work = job.run(document, request, line => plain.push(line))
+    work = job.run(document, Request { ..request, rank }, line => lines.push(line))
     if plain[1].contains("too large to expand") {
       expect lines == plain and work == :ran_out
       continue
