@@ -5,6 +5,7 @@ import ./expansion { Expansion }
 import ./families { Scenario }
 import ./meaning { is_tree_of }
 import ./notation { Document }
+import ./open_tree { OpenTree }
 import ./outline { Outline }
 import ./phrases { common_cause_text, title }
 import ./ranking { Ranking }
@@ -62,17 +63,18 @@ pub fn analyze(document: Document, request: Request, scenario: Scenario) -> Anal
   apply_failed(edit expanded, request.failed)
   if request.rank is not none { ranking.check_probabilities(expanded) }
 
-  findings =
-    search.search(expanded.tree, widths, request.max_size, edit allowances.search, scenario)
+  // This takes no work from an allowance, since expanding has paid for each gate's inputs.
+  open = OpenTree(expanded.tree)
+  findings = search.search(open, widths, request.max_size, edit allowances.search, scenario)
   traced = common_causes.trace(
-    expanded.tree,
+    open,
     findings.combinations,
     cause => common_cause_text(expanded, outline, cause).size,
     edit allowances.tracing,
   )
 
   ranked = if request.rank is some(count) and findings.ending is not :already_caused {
-    ranking.rank(expanded, findings.combinations, count, edit allowances.ranking)
+    ranking.rank(expanded, open, findings.combinations, count, edit allowances.ranking)
   } else {
     none
   }

@@ -1,7 +1,8 @@
 // Finds where one fault of a combination defeats safeguards that were meant to be independent.
 import ./budget { Budget, OutOfWork }
 import ./families { Combination }
-import ./tree { EventId, Gate, Tree }
+import ./open_tree { OpenTree }
+import ./tree { EventId, Gate }
 
 // The gate needs several inputs, and the combination sets it off. Without `fault`, it wouldn't
 // occur, and nor would the two or more inputs at these positions. The tree's failed fault occurs
@@ -9,8 +10,7 @@ import ./tree { EventId, Gate, Tree }
 pub data CommonCause { fault: EventId, gate: EventId, inputs: List<Size> }
 
 type Tracer {
-  tree: read Tree,
-  parents: List<List<EventId>>,   // Just the open ones.
+  open: read OpenTree,
   has_several_paths: List<Bool>,  // To the outcome. No other fault can be a common cause.
 
   // How many more of each gate's inputs have to occur, after the failed fault. Zero or less means
@@ -24,12 +24,12 @@ type Effects { faults: List<EventId>, counts: Map<EventId, Size> }
 // Returns each combination's common causes. If the work runs out, that's just the first ones'.
 // `width` gives the bytes that it takes to print one, since that counts as work too.
 pub fn trace(
-  tree: Tree,
+  open: OpenTree,
   combinations: [Combination],
   width: fn(CommonCause) -> Size,
   edit budget: Budget,
 ) -> List<List<CommonCause>> {
-  tracer = Tracer(tree)
+  tracer = Tracer(open)
   var traced = List<List<CommonCause>>()
   for combination in combinations {
     {
@@ -44,28 +44,21 @@ pub fn trace(
   traced
 }
 
-fn Tracer.new(tree: Tree) -> Tracer {
-  var parents = List.filled(tree.events.size, List<EventId>())
-  var has_several_paths = List.filled(tree.events.size, false)
-  standings = tree.standings()
-  for id, event in reverse tree.events {
-    if standings[id] is not :open { continue }
-    :gate(gate) = event else continue
-    for input in gate.inputs {
-      parents[input].push(id)
-      if parents[input].size > 1 or has_several_paths[id] { has_several_paths[input] = true }
-    }
+fn Tracer.new(open: OpenTree) -> Tracer {
+  var has_several_paths = List.filled(open.parents.size, false)
+  for id, parents in reverse open.parents {
+    has_several_paths[id] = parents.size > 1 or parents.any(parent => has_several_paths[parent])
   }
 
-  still_needed = tree.events.map(event => {
+  still_needed = open.tree.events.map(event => {
     if event is :gate(gate) {
-      gate.needed - gate.inputs.count(input => standings[input] is :settled)
+      gate.needed - gate.inputs.count(input => open.standings[input] is :settled)
     } else {
       0
     }
   })
 
-  Tracer { tree, parents, has_several_paths, still_needed }
+  Tracer { open, has_several_paths, still_needed }
 }
 
 fn Tracer.common_causes(self, combination: Combination, edit budget: Budget) -> List<CommonCause> {
@@ -99,8 +92,8 @@ fn Tracer.common_causes(self, combination: Combination, edit budget: Budget) -> 
 fn Tracer.effects(self, faults: [EventId], edit budget: Budget) -> Effects {
   var counts = Map<EventId, Size>(), pending = copy faults
   while pending.pop() is some(event) {
-    budget.spend(1 + @parents[event].size)
-    for parent in @parents[event] {
+    budget.spend(1 + @open.parents[event].size)
+    for parent in @open.parents[event] {
       edit count = counts.get_or_insert(parent, 0)
       count += 1
       if count == @still_needed[parent] { pending.push(parent) }
@@ -113,13 +106,13 @@ fn Tracer.effects(self, faults: [EventId], edit budget: Budget) -> Effects {
 fn Effects.count(self, gate: EventId) -> Size { @counts.get(gate) else 0 }
 
 fn Tracer.occurs(self, id: EventId, effects: Effects) -> Bool {
-  match @tree.events[id] {
-    :fault => effects.faults.has(id) or @tree.failed == id
+  match @open.tree.events[id] {
+    :fault => effects.faults.has(id) or @open.tree.failed == id
     :gate(_) => effects.count(id) >= @still_needed[id]
   }
 }
 
 fn Tracer.gate(self, id: EventId) -> read Gate {
-  :gate(gate) = @tree.events[id] else panic("only a gate has inputs")
+  :gate(gate) = @open.tree.events[id] else panic("only a gate has inputs")
   gate
 }

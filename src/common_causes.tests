@@ -1,9 +1,9 @@
 import ./model { gate, random_tree }
-import ./tree { Event }
+import ./tree { Event, Tree }
 
 fn trace_all(tree: Tree, combinations: [Combination]) -> List<List<CommonCause>> {
   var budget = Budget { steps: 10_000_000 }
-  trace(tree, combinations, _ => 0, edit budget)
+  trace(OpenTree(tree), combinations, _ => 0, edit budget)
 }
 
 test "a supply that fails two voters of three is a common cause, and their own faults aren't" {
@@ -28,7 +28,7 @@ test "tracing agrees with working out every event, as far as its work lasts" (
   expect trace_all(tree, combinations) == expected
 
   var budget = Budget { steps }
-  partial = trace(tree, combinations, _ => 0, edit budget)
+  partial = trace(OpenTree(tree), combinations, _ => 0, edit budget)
   expect partial == expected[..partial.size]
 }
 
@@ -52,13 +52,13 @@ test "a widely shared failed fault isn't followed again for each combination" {
   wide = gate(2, List.filled(10_000, Size(0)) + [1])
   tree = Tree { events: [:fault, :fault, wide, gate(3, [1, 1, 2])], failed: 0 }
   var budget = Budget { steps: 100 }
-  expect trace(tree, [[1]], _ => 0, edit budget)
+  expect trace(OpenTree(tree), [[1]], _ => 0, edit budget)
     == [[CommonCause { fault: 1, gate: 3, inputs: [0, 1] }]]
 }
 
 fn steps_to_trace(tree: Tree) -> Int {
   var budget = Budget { steps: 1_000_000 }
-  _ = trace(tree, model.combinations(tree), _ => 0, edit budget)
+  _ = trace(OpenTree(tree), model.combinations(tree), _ => 0, edit budget)
   1_000_000 - budget.steps
 }
 

@@ -4,8 +4,9 @@ part diagram_proof
 
 import ./budget { Budget }
 import ./families { Scenario, any_scenario }
+import ./open_tree { OpenTree, Standing, has_standings }
 import ./questions { Level, Order, are_levels }
-import ./tree { EventId, Gate, Standing, Tree, follows_inputs, occurrences, stays_settled }
+import ./tree { EventId, Gate, Tree, follows_inputs, occurrences, stays_settled }
 
 // This covers a node's memory, and the arithmetic that's done on it later.
 const steps_per_node = 2
@@ -46,18 +47,19 @@ type Builder {
   claim every choice, answer in @answers { is_answer(@nodes, @verdicts, choice, answer) }
 
 pub fn Diagram.new(
-  tree: Tree,
+  open: OpenTree,
   order: Order,
   edit budget: Budget,
   scenario: Scenario = any_scenario(),
 ) -> Diagram {
   claim if succeeds {
     ends_at_yes(result.nodes, result.top, levels_of(result.levels, scenario))
-      == tree.is_caused_by(scenario)
+      == open.tree.is_caused_by(scenario)
   }
 
-  standings = tree.standings()
-  levels = questions.levels(tree, standings, order)
+  tree = open.tree
+  standings = open.standings
+  levels = questions.levels(open, order)
   var positions = List.filled(tree.events.size, Size(0))
   for position, id in order { positions[id] = position }
 

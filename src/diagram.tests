@@ -4,7 +4,8 @@ import ./tree { Event }
 
 fn build(tree: Tree, steps: Size = 100_000) -> Diagram {
   var budget = Budget { steps }
-  Diagram(tree, questions.written_order(tree), edit budget)
+  open = OpenTree(tree)
+  Diagram(open, questions.written_order(open), edit budget)
 }
 
 test "each path ends as the tree does, and asks about no fault twice" (seed: u32) {

@@ -35,7 +35,7 @@ proof fn gate_agrees(
   id: EventId,
   gate: Gate,
 ) {
-  require tree.has_standings(standings), are_levels(tree, standings, levels)
+  require has_standings(tree, standings), are_levels(tree, standings, levels)
   require id < tree.events.size, standings[id] is :open, tree.events[id] == :gate(gate)
 
   spec occurred = occurrences(tree.events, tree.failed, faults)
@@ -61,7 +61,7 @@ proof fn gate_agrees(
 
 // A fault with a level isn't the failed one.
 proof fn faults_agree(tree: Tree, standings: [Standing], levels: [Level?], faults: [EventId]) {
-  require tree.has_standings(standings), are_levels(tree, standings, levels)
+  require has_standings(tree, standings), are_levels(tree, standings, levels)
   claim every id, level in levels {
     if level is not none {
       occurrences(tree.events, tree.failed, faults)[id] == faults.has(id)

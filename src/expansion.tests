@@ -1,6 +1,7 @@
 import scan
 import ./budget { OutOfWork }
 import ./documents { Cause, random_document }
+import ./open_tree { OpenTree }
 import ./parser
 import ./search
 
@@ -13,7 +14,7 @@ fn expand_text(text: Str) -> Expansion {
 fn combinations(text: Str) -> Text {
   expansion = expand_text(text)
   var budget = Budget { steps: 1_000_000 }
-  findings = search.search(expansion.tree, expansion.labels.map(_ => 0), 99, edit budget)
+  findings = search.search(OpenTree(expansion.tree), expansion.labels.map(_ => 0), 99, edit budget)
   expect findings.ending == :complete
 
   named = findings.combinations.map(faults => {

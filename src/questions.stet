@@ -2,7 +2,8 @@
 // since each point in it has to remember all that the answers so far still matter for.
 part questions_proof
 
-import ./tree { EventId, Standing, Tree }
+import ./open_tree { OpenTree, Standing }
+import ./tree { EventId, Tree }
 
 // A tree's open events, each once.
 pub type Order = List<EventId>
@@ -14,8 +15,9 @@ type Visit = enter(EventId) | leave(EventId)
 
 // Has each gate after its inputs, as they're written. What's under a settled gate has no say in it,
 // so this may go deeper than the outline does, and keeps its own stack.
-pub fn written_order(tree: Tree) -> Order {
-  var is_waiting = tree.standings().map(standing => standing is :open)
+pub fn written_order(open: OpenTree) -> Order {
+  tree = open.tree
+  var is_waiting = open.standings.map(standing => standing is :open)
   var order = Order(), pending: List<Visit> = [:enter(tree.outcome())]
   while pending.pop() is some(visit) {
     match visit {
@@ -34,14 +36,14 @@ pub fn written_order(tree: Tree) -> Order {
 
 // Follows the shared causes, and finishes each gate as soon as the last of those under it has been
 // asked about. That suits many small gates over shared causes that are first written elsewhere.
-pub fn shared_first(tree: Tree, written: Order) -> Order {
-  users_of = users(tree, tree.standings())
+pub fn shared_first(open: OpenTree, written: Order) -> Order {
+  tree = open.tree
 
   // Whatever is shared or is over a shared cause gets a slot, and the rest goes with its one gate.
   var slots: List<Slot?> = List.filled(tree.events.size, none)
   for position, id in written {
     last_shared = inputs_of(tree, id).filter_map(input => slots[input]?.last_shared).max()
-    if last_shared is not none or users_of[id] is not :only(_) {
+    if last_shared is not none or open.only_parent(id) is none {
       slots[id] = Slot { last_shared: last_shared else position, position }
     }
   }
@@ -62,65 +64,39 @@ fn inputs_of(tree: Tree, id: EventId) -> [EventId] {
   if tree.events[id] is :gate(gate) { gate.inputs } else { [] }
 }
 
-// The open gates that have an event as an input.
-type Users = nobody | only(EventId) | several
-
-fn users(tree: Tree, standings: [Standing]) -> List<Users> {
-  proved require standings.size == tree.events.size
-  claim are_users(tree, standings, result, tree.events.size)
-
-  var found = List.filled(tree.events.size, Users.nobody)
-  for id, event in tree.events {
-    if standings[id] is not :open { continue }
-    :gate(gate) = event else continue
-    for at, input in gate.inputs {
-      invariant are_users(tree, standings, found, id)
-      invariant every done in gate.inputs[..at] { is_counted(found[done], id) }
-
-      found[input] = if found[input] == :nobody or found[input] == :only(id) {
-        :only(id)
-      } else {
-        :several
-      }
-    }
-  }
-
-  found
-}
-
 // Returns the level of each open fault in `order`, and none for any other event. Faults that are
 // only used by the same `any` gate share a level, since it makes no difference which of them
 // occurs.
-pub fn levels(tree: Tree, standings: [Standing], order: Order) -> List<Level?> {
-  proved require standings.size == tree.events.size
-  claim are_levels(tree, standings, result)
+pub fn levels(open: OpenTree, order: Order) -> List<Level?> {
+  claim are_levels(open.tree, open.standings, result)
   claim every level in result {
     if level is some(at) { at < order.size }
   }
 
-  users_of = users(tree, standings)
+  tree = open.tree
   var levels: List<Level?> = List.filled(tree.events.size, none)
   var gate_levels: List<Level?> = List.filled(tree.events.size, none)
   for position, id in order {
     invariant every fault, level in levels {
       if level is some(at) {
         tree.events[fault] is :fault
-          and standings[fault] is :open
+          and open.standings[fault] is :open
           and at < position
-          and (order[at] == fault
-            or (is_own(tree, users_of[fault]) and users_of[order[at]] == users_of[fault]))
+          and (order[at] == fault or are_interchangeable(open, fault, order[at]))
       }
     }
 
-    invariant every user, level in gate_levels {
-      if level is some(at) { at < position and users_of[order[at]] == :only(user) }
+    invariant every parent, level in gate_levels {
+      if level is some(at) { at < position and is_only_parent(open, parent, order[at]) }
     }
 
-    if tree.events[id] is not :fault or standings[id] is not :open { continue }
+    if tree.events[id] is not :fault or open.standings[id] is not :open { continue }
 
-    if users_of[id] is :only(user) and tree.events[user] is :gate(gate) and gate.needed == 1 {
-      gate_levels[user] = gate_levels[user] else position
-      levels[id] = gate_levels[user]
+    if open.only_parent(id) is some(parent)
+        and tree.events[parent] is :gate(gate)
+        and gate.needed == 1 {
+      gate_levels[parent] = gate_levels[parent] else position
+      levels[id] = gate_levels[parent]
     } else {
       levels[id] = position
     }

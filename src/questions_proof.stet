@@ -22,27 +22,16 @@ pub spec fn are_levels(tree: Tree, standings: [Standing], levels: [Level?]) -> B
     }
 }
 
-// Whether each only user is a real one, and the open gates before `end` have all been counted.
-spec fn are_users(tree: Tree, standings: [Standing], found: [Users], end: Int) -> Bool {
-  found.size == tree.events.size
-    and standings.size == tree.events.size
-    and (every id, users_of in found {
-      if users_of is :only(user) {
-        id < user < found.size and tree.events[user] is :gate(gate) and gate.inputs.has(id)
-      }
-    })
-    and every id, event in tree.events {
-      if id < end and standings[id] is :open and event is :gate(gate) {
-        every input in gate.inputs { input < id and is_counted(found[input], id) }
-      }
-    }
+// Whether two events have the same one parent, and that's an `any` gate.
+spec fn are_interchangeable(open: OpenTree, one: Int, other: Int) -> Bool {
+  parent = open.parents.get(one)?.first() else return false
+  is_only_parent(open, parent, one)
+    and is_only_parent(open, parent, other)
+    and open.tree.events.get(parent) is some(:gate(gate))
+    and gate.needed == 1
 }
 
-spec fn is_counted(found: Users, user: Int) -> Bool {
-  found is :several or (found is :only(only) and only == user)
-}
-
-// Whether an event's one user is an `any` gate.
-spec fn is_own(tree: Tree, found: Users) -> Bool {
-  found is :only(user) and tree.events.get(user) is some(:gate(gate)) and gate.needed == 1
+spec fn is_only_parent(open: OpenTree, gate: Int, id: Int) -> Bool {
+  parents = open.parents.get(id) else return false
+  parents.size >= 1 and every parent in parents { parent == gate }
 }

@@ -3,6 +3,7 @@ import ./budget { Budget, OutOfWork }
 import ./expansion { Expansion }
 import ./families { Combination }
 import ./notation { Mistake }
+import ./open_tree { OpenTree }
 import ./probability { Figure, Probability, certain }
 import ./risk { Risk, assess }
 import ./tree { EventId }
@@ -49,15 +50,17 @@ pub fn check_probabilities(expansion: Expansion) {
 
 pub fn rank(
   expansion: Expansion,
+  open: OpenTree,
   combinations: [Combination],
   count: Count,
   edit budget: Budget,
 ) -> Ranking {
   proved require has_all_probabilities(expansion)
+  proved require open.tree == expansion.tree
 
   Ranking {
     likeliest: likeliest(expansion, combinations, count),
-    whole_tree: whole_tree(expansion, count, edit budget),
+    whole_tree: whole_tree(expansion, open, count, edit budget),
   }
 }
 
@@ -80,9 +83,14 @@ fn likeliest(expansion: Expansion, combinations: [Combination], count: Count) ->
   ranked
 }
 
-fn whole_tree(expansion: Expansion, count: Count, edit budget: Budget) -> WholeTree? {
+fn whole_tree(
+  expansion: Expansion,
+  open: OpenTree,
+  count: Count,
+  edit budget: Budget,
+) -> WholeTree? {
   assessed = assess(
-    expansion.tree,
+    open,
     fault => probability_of(expansion, fault),
     edit budget,
   ) catch OutOfWork(_) {

@@ -1,6 +1,7 @@
 // Works out how likely a tree's outcome is, and how much of that each fault accounts for.
 import ./budget { Budget, OutOfWork }
 import ./diagram { Diagram }
+import ./open_tree { OpenTree }
 import ./probability { Probability, certain, impossible }
 import ./questions
 import ./tree { EventId, Tree }
@@ -10,22 +11,26 @@ pub data Risk { outcome: Probability, avoidable: List<Probability> }
 
 // The tree's failed fault is certain, so its probability isn't asked for, and none of it is
 // avoidable.
-pub fn assess(tree: Tree, probability_of: fn(EventId) -> Probability, edit budget: Budget) -> Risk {
-  figures(tree, diagram_of(tree, edit budget), probability_of)
+pub fn assess(
+  open: OpenTree,
+  probability_of: fn(EventId) -> Probability,
+  edit budget: Budget,
+) -> Risk {
+  figures(open.tree, diagram_of(open, edit budget), probability_of)
 }
 
 // No order suits every tree. The written one suits most, so it's tried first, and gets most of the
 // work. Its diagram is dropped before the next is begun.
-fn diagram_of(tree: Tree, edit budget: Budget) -> Diagram {
-  written = questions.written_order(tree)
-  other = questions.shared_first(tree, written)
-  if other == written { return Diagram(tree, written, edit budget) }
+fn diagram_of(open: OpenTree, edit budget: Budget) -> Diagram {
+  written = questions.written_order(open)
+  other = questions.shared_first(open, written)
+  if other == written { return Diagram(open, written, edit budget) }
 
   kept_back = budget.steps / 4
   budget.steps -= kept_back
-  first: Diagram? = Diagram(tree, written, edit budget) catch OutOfWork(_) { none }
+  first: Diagram? = Diagram(open, written, edit budget) catch OutOfWork(_) { none }
   budget.steps += kept_back
-  first else Diagram(tree, other, edit budget)
+  first else Diagram(open, other, edit budget)
 }
 
 fn figures(tree: Tree, diagram: Diagram, probability_of: fn(EventId) -> Probability) -> Risk {

@@ -5,7 +5,7 @@ import ./tree { Event }
 fn assess_written(tree: Tree, numbers: [Text]) -> Risk {
   probabilities = numbers.map(number => probability.parse(number) else panic("it's in range"))
   var budget = Budget { steps: 1_000_000 }
-  assess(tree, fault => probabilities[fault], edit budget)
+  assess(OpenTree(tree), fault => probabilities[fault], edit budget)
 }
 
 test "the figures are those from adding up every set of faults exactly" (seed: u32) {
@@ -49,7 +49,7 @@ test "with a failed fault, the figures are those for a probability of one" (seed
 
 fn steps_to_assess(tree: Tree) -> Int {
   var budget = Budget { steps: 1_000_000 }
-  _ = assess(tree, _ => certain, edit budget)
+  _ = assess(OpenTree(tree), _ => certain, edit budget)
   1_000_000 - budget.steps
 }
 
@@ -77,7 +77,8 @@ test "the figures are as exact in the other order, whichever fault has failed" (
   tree = trees[Int(which) % trees.size]
   probabilities = exact.random_probabilities(tree, seed)
   var budget = Budget { steps: 1_000_000 }
-  diagram = Diagram(tree, questions.shared_first(tree, questions.written_order(tree)), edit budget)
+  open = OpenTree(tree)
+  diagram = Diagram(open, questions.shared_first(open, questions.written_order(open)), edit budget)
   risk = figures(tree, diagram, fault => {
     probability.parse(probabilities[fault].written()) else panic("it's in range")
   })
@@ -99,11 +100,11 @@ test "the two orders share one allowance, and one order alone gets all of it" {
   ]
   paired = Tree { events: List.filled(24, Event.fault) + pairs + top }
   var budget = Budget { steps: 4_000 }
-  _ = assess(paired, _ => certain, edit budget)
+  _ = assess(OpenTree(paired), _ => certain, edit budget)
   expect 0 < budget.steps < 1_000
 
   vote = Tree { events: List.filled(24, Event.fault) + [gate(9, List.filled_by(24, n => n))] }
   budget = Budget { steps: steps_to_assess(vote) }
-  _ = assess(vote, _ => certain, edit budget)
+  _ = assess(OpenTree(vote), _ => certain, edit budget)
   expect budget.steps == 0
 }

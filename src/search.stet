@@ -4,9 +4,8 @@ import ./families {
   Combination, Families, Family, Scenario, always_occurs, any_scenario, full_match_is_alone,
   is_combination, never_occurs,
 }
-import ./tree {
-  Event, EventId, Gate, Standing, Tree, follows_inputs, is_among, occurrences, stays_settled,
-}
+import ./open_tree { OpenTree, Standing, has_standings }
+import ./tree { Event, EventId, Gate, Tree, follows_inputs, is_among, occurrences, stays_settled }
 
 pub type MaxSize = Int where it >= 1
 
@@ -62,25 +61,23 @@ pub spec fn is_in_order_of_size(findings: Findings) -> Bool {
 // Searches one size after another, so that the smaller sizes are whole if the work runs out.
 // `widths` has the bytes that it takes to print each event, since that counts as work too.
 pub fn search(
-  tree: Tree,
+  open: OpenTree,
   widths: [Size],
   max_size: MaxSize,
   edit budget: Budget,
   scenario: Scenario = any_scenario(),
 ) -> Findings {
-  claim misses_nothing(result, tree, scenario)
-  claim invents_nothing(result, tree, scenario)
+  claim misses_nothing(result, open.tree, scenario)
+  claim invents_nothing(result, open.tree, scenario)
   claim repeats_nothing(result, scenario)
   claim counts_each_fault_once(result)
   claim is_in_order_of_size(result)
-  claim knows_if_already_caused(result, tree)
+  claim knows_if_already_caused(result, open.tree)
   claim result.covered_size <= max_size
   claim if result.ending is :size_limit { result.covered_size == max_size }
 
-  // This takes no work from the budget, since expanding has paid for each gate's inputs.
-  proof nothing_occurs(tree.events)
-  standings = tree.standings()
-  if standings[tree.outcome()] is :settled {
+  proof nothing_occurs(open.tree.events)
+  if open.standings[open.tree.outcome()] is :settled {
     return Findings { combinations: [], covered_size: 0, ending: :already_caused }
   }
 
@@ -88,7 +85,7 @@ pub fn search(
   while findings.ending is :size_limit and findings.covered_size < max_size {
     size = findings.covered_size + 1
     findings = {
-      found = search_up_to(tree, standings, size, edit budget, scenario)
+      found = search_up_to(open.tree, open.standings, size, edit budget, scenario)
       spend_on_printing(found.combinations, size, widths, edit budget)
       found
     } catch OutOfWork(_) {
@@ -116,7 +113,7 @@ fn search_up_to(
   edit budget: Budget,
   scenario: Scenario,
 ) -> Findings {
-  proved require size >= 1 and not tree.is_caused_by([]) and tree.has_standings(standings)
+  proved require size >= 1 and not tree.is_caused_by([]) and has_standings(tree, standings)
   claim if succeeds {
     result.covered_size == size and result.ending is :complete | :size_limit
   }

@@ -3,7 +3,7 @@ import ./tree { Event }
 
 fn search_with(tree: Tree, max_size: MaxSize, steps: Size = 10_000_000) -> Findings {
   var budget = Budget { steps }
-  search(tree, tree.events.map(_ => 0), max_size, edit budget)
+  search(OpenTree(tree), tree.events.map(_ => 0), max_size, edit budget)
 }
 
 // Two channels with a fault each, 1 and 2, and a supply that they share, 0.

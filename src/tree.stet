@@ -23,67 +23,6 @@ pub fn has_inputs_before(event: Event, id: Int) -> Bool {
 
 pub fn Tree.outcome(self) -> EventId { @events.size - 1 }
 
-// Returns whether each event has occurred through the failed fault alone.
-fn Tree.already_occurred(self) -> List<Bool> {
-  claim result == occurrences(@events, @failed, [])
-
-  var occurred = List<Bool>()
-  for id, event in @events {
-    occurs = match event {
-      :fault => @failed == id
-      :gate(gate) => gate.inputs.count(input => occurred[input]) >= gate.needed
-    }
-
-    occurred.push(occurs)
-  }
-
-  occurred
-}
-
-// An event is settled if the failed fault sets it off alone. Otherwise it's open if it has a way to
-// the outcome through no settled gate, and dead if it hasn't.
-pub type Standing = settled | open | dead
-
-pub fn Tree.standings(self) -> List<Standing> {
-  claim @has_standings(result)
-
-  var standings =
-    @already_occurred().map(occurred => if occurred { Standing.settled } else { Standing.dead })
-  if standings[@outcome()] is :dead { standings[@outcome()] = :open }
-  for id, event in reverse @events {
-    invariant @has_standings_from(standings, id)
-
-    if standings[id] is not :open { continue }
-    :gate(gate) = event else continue
-    for at, input in gate.inputs {
-      invariant @has_standings_from(standings, id + 1)
-      invariant every done in gate.inputs[..at] { standings[done] is not :dead }
-
-      if standings[input] is :dead { standings[input] = :open }
-    }
-  }
-
-  standings
-}
-
-// Whether just the right events are settled, and the outcome can be worked out with no dead one.
-pub spec fn Tree.has_standings(self, standings: [Standing]) -> Bool {
-  @has_standings_from(standings, 0)
-}
-
-spec fn Tree.has_standings_from(self, standings: [Standing], first: Int) -> Bool {
-  standings.size == @events.size
-    and standings[standings.size - 1] is not :dead
-    and (every id, standing in standings {
-      (standing is :settled) == occurrences(@events, @failed, [])[id]
-    })
-    and every id, event in @events {
-      if id >= first and standings[id] is :open and event is :gate(gate) {
-        every input in gate.inputs { input < id and standings[input] is not :dead }
-      }
-    }
-}
-
 // This is what a tree means. It says whether each event occurs when just these faults do, besides
 // the one that has failed.
 pub spec fn occurrences(events: [Event], failed: EventId?, faults: [EventId]) -> [Bool] {
