@@ -4,8 +4,8 @@ part diagram_proof
 
 import ./budget { Budget }
 import ./families { Scenario, any_scenario }
-import ./open_tree { OpenTree, Standing, has_standings }
-import ./questions { Level, Order, are_levels }
+import ./open_tree { Standing, has_standings }
+import ./questions { Level, Plan, are_levels }
 import ./tree { EventId, Gate, Tree, follows_inputs, occurrences, stays_settled }
 
 // This covers a node's memory, and the arithmetic that's done on it later.
@@ -47,25 +47,22 @@ type Builder {
   claim every choice, answer in @answers { is_answer(@nodes, @verdicts, choice, answer) }
 
 pub fn Diagram.new(
-  open: OpenTree,
-  order: Order,
+  plan: Plan,
   edit budget: Budget,
   scenario: Scenario = any_scenario(),
 ) -> Diagram {
   claim if succeeds {
     ends_at_yes(result.nodes, result.top, levels_of(result.levels, scenario))
-      == open.tree.is_caused_by(scenario)
+      == plan.open.tree.is_caused_by(scenario)
   }
 
-  tree = open.tree
-  standings = open.standings
-  levels = questions.levels(open, order)
-  var positions = List.filled(tree.events.size, Size(0))
-  for position, id in order { positions[id] = position }
+  tree = plan.open.tree
+  standings = plan.open.standings
+  levels = plan.levels
 
   // The two ends sort after every question.
   var builder = Builder {
-    nodes: [no, yes].map(end => Node { level: order.size, absent: end, present: end }),
+    nodes: [no, yes].map(end => Node { level: plan.end, absent: end, present: end }),
     scenario: proof_only(levels_of(levels, scenario)),
   }
 
@@ -75,7 +72,7 @@ pub fn Diagram.new(
   for id, event in tree.events {
     invariant tops.size == id
       and builder.scenario == levels_of(levels, scenario)
-      and builder.nodes[no].level == order.size
+      and builder.nodes[no].level == plan.end
     invariant every done, node in tops {
       node < builder.nodes.size
         and if standings[done] is not :dead {
@@ -87,14 +84,14 @@ pub fn Diagram.new(
       (:settled, _) => yes
       (:dead, _) => no
       (:open, :fault) => {
-        level = levels[id] else panic("an order has every open event")
+        level = levels[id] else panic("a plan has every open fault")
         builder.join(level, no, yes, edit budget)
       }
       (:open, :gate(gate)) => {
         proof gate_agrees(tree, standings, levels, scenario, id, gate)
         prove gate.inputs.count(input => builder.verdict(tops[input]))
           == gate.inputs.count(input => as_asked(levels, scenario, occurred, input))
-        builder.add_gate(gate, tops, positions, edit budget)
+        builder.add_gate(gate, tops, plan, edit budget)
       }
     }
 
@@ -110,12 +107,12 @@ pub fn Diagram.new(
   Diagram { nodes: take builder.nodes, top: tops[tree.outcome()], levels }
 }
 
-// `tops` has the node for each event before this gate, and `positions` its place in the order.
+// `tops` has the node for each event before this gate.
 fn Builder.add_gate(
   edit self,
   gate: Gate,
   tops: [NodeId],
-  positions: [Size],
+  plan: Plan,
   edit budget: Budget,
 ) -> NodeId {
   proved require every input in gate.inputs { input < tops.size }
@@ -130,7 +127,7 @@ fn Builder.add_gate(
   at_least[0] = yes
 
   // Adding to the top of a diagram is quickest, so start with the last events.
-  inputs = gate.inputs.sorted_by(input => positions[input]).map(input => tops[input])
+  inputs = plan.in_order(gate.inputs).map(input => tops[input])
   for remaining, input in reverse inputs {
     invariant @extends(old self) and at_least.size == gate.needed + 1 and at_least[0] == yes
     invariant every count in max(gate.needed - remaining, 0)..at_least.size {

@@ -1,11 +1,12 @@
 import ./budget { OutOfWork }
 import ./model { gate, random_assembly, random_tree }
+import ./open_tree { OpenTree }
 import ./tree { Event }
 
 fn build(tree: Tree, steps: Size = 100_000) -> Diagram {
   var budget = Budget { steps }
   open = OpenTree(tree)
-  Diagram(open, questions.written_order(open), edit budget)
+  Diagram(Plan(open, questions.written_order(open)), edit budget)
 }
 
 test "each path ends as the tree does, and asks about no fault twice" (seed: u32) {

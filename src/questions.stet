@@ -11,6 +11,31 @@ pub type Order = List<EventId>
 // A question's position in the order. It asks whether any of the faults at that level occurs.
 pub type Level = Size
 
+// The questions about a tree, in one order. Both lists are by event.
+pub type Plan {
+  pub readonly open: read OpenTree,
+  pub readonly levels: List<Level?>,  // Only an open fault has one.
+  pub readonly end: Level,            // This is past every question.
+  positions: List<Size>,              // In the order.
+}
+  claim are_levels(@open.tree, @open.standings, @levels)
+  claim every level in @levels {
+    if level is some(at) { at < @end }
+  }
+
+pub fn Plan.new(open: OpenTree, order: Order) -> Plan {
+  from open
+  claim result.open.tree == open.tree
+
+  var positions = List.filled(open.tree.events.size, Size(0))
+  for position, id in order { positions[id] = position }
+  Plan { open, levels: choose_levels(open, order), end: order.size, positions }
+}
+
+pub fn Plan.in_order(self, events: [EventId]) -> List<EventId> {
+  events.sorted_by(id => @positions[id])
+}
+
 type Visit = enter(EventId) | leave(EventId)
 
 // Has each gate after its inputs, as they're written. What's under a settled gate has no say in it,
@@ -67,7 +92,7 @@ fn inputs_of(tree: Tree, id: EventId) -> [EventId] {
 // Returns the level of each open fault in `order`, and none for any other event. Faults that are
 // only used by the same `any` gate share a level, since it makes no difference which of them
 // occurs.
-pub fn levels(open: OpenTree, order: Order) -> List<Level?> {
+fn choose_levels(open: OpenTree, order: Order) -> List<Level?> {
   claim are_levels(open.tree, open.standings, result)
   claim every level in result {
     if level is some(at) { at < order.size }

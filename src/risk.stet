@@ -3,7 +3,7 @@ import ./budget { Budget, OutOfWork }
 import ./diagram { Diagram }
 import ./open_tree { OpenTree }
 import ./probability { Probability, certain, impossible }
-import ./questions
+import ./questions { Plan }
 import ./tree { EventId, Tree }
 
 // `avoidable` has, by event, how much of `outcome` would go if that fault never occurred.
@@ -24,13 +24,13 @@ pub fn assess(
 fn diagram_of(open: OpenTree, edit budget: Budget) -> Diagram {
   written = questions.written_order(open)
   other = questions.shared_first(open, written)
-  if other == written { return Diagram(open, written, edit budget) }
+  if other == written { return Diagram(Plan(open, written), edit budget) }
 
   kept_back = budget.steps / 4
   budget.steps -= kept_back
-  first: Diagram? = Diagram(open, written, edit budget) catch OutOfWork(_) { none }
+  first: Diagram? = Diagram(Plan(open, written), edit budget) catch OutOfWork(_) { none }
   budget.steps += kept_back
-  first else Diagram(open, other, edit budget)
+  first else Diagram(Plan(open, other), edit budget)
 }
 
 fn figures(tree: Tree, diagram: Diagram, probability_of: fn(EventId) -> Probability) -> Risk {

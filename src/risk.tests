@@ -78,7 +78,8 @@ test "the figures are as exact in the other order, whichever fault has failed" (
   probabilities = exact.random_probabilities(tree, seed)
   var budget = Budget { steps: 1_000_000 }
   open = OpenTree(tree)
-  diagram = Diagram(open, questions.shared_first(open, questions.written_order(open)), edit budget)
+  order = questions.shared_first(open, questions.written_order(open))
+  diagram = Diagram(Plan(open, order), edit budget)
   risk = figures(tree, diagram, fault => {
     probability.parse(probabilities[fault].written()) else panic("it's in range")
   })
