@@ -14,3 +14,18 @@ pub fn Budget.spend(edit self, steps: Size) {
 
 // Text of an ordinary length is free, since the step that handles it covers it.
 pub fn Budget.spend_on_text(edit self, bytes: Size) { @spend(bytes / bytes_per_step) }
+
+// Lets `work` spend up to `steps` of this budget. Returns none if they aren't enough, and what it
+// has spent by then stays spent.
+pub fn Budget.try_within<T>(
+  edit self,
+  steps: Size,
+  work: fn(edit Budget) -> T fails OutOfWork,
+) -> T? {
+  require steps <= @steps
+
+  var share = Budget { steps }
+  answer: T? = work(edit share) catch OutOfWork(_) { none }
+  @steps -= steps - share.steps
+  answer
+}

@@ -26,10 +26,9 @@ fn diagram_of(open: OpenTree, edit budget: Budget) -> Diagram {
   other = questions.shared_first(open, written)
   if other == written { return Diagram(Plan(open, written), edit budget) }
 
-  kept_back = budget.steps / 4
-  budget.steps -= kept_back
-  first: Diagram? = Diagram(Plan(open, written), edit budget) catch OutOfWork(_) { none }
-  budget.steps += kept_back
+  three_quarters = budget.steps - budget.steps / 4
+  first =
+    budget.try_within(three_quarters, (edit share) => Diagram(Plan(open, written), edit share))
   first else Diagram(Plan(open, other), edit budget)
 }
 
