@@ -7,6 +7,8 @@ pub data Mistake { at: Size, message: Text }
 // Deeper trees are refused, since they could overflow the stack.
 pub const max_levels = 1_000
 
+pub const name_bytes = ascii_set_where(c => c is 'a'..='z' | 'A'..='Z' | '0'..='9' | '_' | '-')
+
 // Definitions and parts are known by their positions in the document's lists.
 pub type DefinitionId = Size
 pub type PartId = Size

@@ -5,17 +5,14 @@ import scan
 import ./meaning { are_names_in, finds_each_definition, finds_each_part, finds_nothing_else }
 import ./notation {
   Definition, DefinitionId, Document, Form, Input, Mistake, Name, Part, PartId, Reference, Rule,
-  WrittenProbability, max_levels,
+  WrittenProbability, max_levels, name_bytes,
 }
 import ./probability as probabilities
-
-const name_bytes = ascii_set_where(c => c is 'a'..='z' | 'A'..='Z' | '0'..='9' | '_' | '-')
+import ./prose
+import ./unseen { with_unseen_named }
 
 // This takes in a name's bytes too, so that `0.5x` isn't read as a probability and then a name.
 const number_bytes = ascii_set_where(c => name_bytes.has(c) or c is '.' | '+')
-
-// These begin a description and a comment.
-const prose_openers = ascii_set("\"#")
 
 const keywords: List<Text> = ["all", "any", "at", "fault", "new", "outcome", "part"]
 
@@ -36,8 +33,7 @@ pub fn parse(text: Str) -> Document {
 
   var parser = Parser { input: scan.new(text, scan.Comments { line: "#" }) }
   outcome = {
-    check_comment_ends(text)
-    check_comment_starts(text)
+    prose.check_comments(text)
     parser.read_file() catch TooDeep(_) {
       fail parser.mistake("gates are nested more than {max_levels.with_commas()} deep")
     }
@@ -52,63 +48,6 @@ pub fn parse(text: Str) -> Document {
     part_names: take parser.part_names,
     outcome,
   }
-}
-
-// A line and a column are little help where an editor shows nothing.
-fn with_unseen_named(take mistake: Mistake, text: Str) -> Mistake {
-  if text[mistake.at..].chars.first() is some(c) and (c.is_unsafe_to_print() or "{c}".is_blank()) {
-    mistake.message.add(". The character here is U+{Int(c).hex(4).upper_ascii()}")
-  }
-
-  mistake
-}
-
-// A comment runs to the next LF. Some editors start a line at other characters too, and would show
-// the rest of the comment as notation. Either reading could hide a fault, so neither is chosen.
-fn check_comment_ends(text: Str) {
-  var input = scan.new(text)
-  while not input.is_at_end() {
-    _ = input.eat_until('#')
-    _ = input.eat_chars_while(c => not is_line_break(c))
-    at = input.offset()
-    if input.eat_until('\n').chars.any(c => not c.is_space()) {
-      fail Mistake {
-        at,
-        message: "a comment's line has to end with LF or CR LF, "
-          + "and this is another kind of line break",
-      }
-    }
-  }
-}
-
-// As a name and a comment, `valve#2 = fault` would be the shared `valve`, and a fault would be
-// lost.
-fn check_comment_starts(text: Str) {
-  var input = scan.new(text)
-  while not input.is_at_end() {
-    before = input.eat_until_one_of(prose_openers)
-    if input.eat("\"") {
-      skip_description(edit input)
-    } else if input.peek() == '#' and before.bytes.last() is some(last) and name_bytes.has(last) {
-      fail Mistake {
-        at: input.offset(),
-        message: "a name can't have a `#`, and a comment needs a space before it",
-      }
-    } else {
-      _ = input.eat_until('\n')
-    }
-  }
-}
-
-// Skips what follows an opening quote. Any mistake in it is left for `read_description` to report.
-fn skip_description(edit input: scan.Scanner) {
-  while input.next() is some(c) and c is not '"' | '\n' {
-    if c == '\\' { _ = input.eat("\"") or input.eat("\\") }
-  }
-}
-
-fn is_line_break(c: Char) -> Bool {
-  c is '\n' | '\r' | '\u{b}' | '\u{c}' | '\u{85}' | '\u{2028}' | '\u{2029}'
 }
 
 // Returns the outcome.
@@ -212,7 +151,7 @@ fn Parser.read_named(edit self, name: Name) -> DefinitionId {
 fn Parser.read_instance(edit self) -> (Text?, Form) {
   part = @read_name("a part's name")
   arguments = @read_parenthesized()
-  (@read_description(), :instance(part, arguments))
+  (prose.read_description(edit @input), :instance(part, arguments))
 }
 
 // Reads a list such as `(a, b)`. One that's empty may be left out.
@@ -240,7 +179,7 @@ fn Parser.read_form(edit self, wanted: Str) -> (Text?, Form) {
   proved require @has_own_names()
   claim if succeeds { @continues(old self) }
 
-  if @eat_keyword("fault") { return (@read_description(), :fault) }
+  if @eat_keyword("fault") { return (prose.read_description(edit @input), :fault) }
 
   at = @next_offset()
   rule = @read_rule() else fail @mistake("expected {wanted}")
@@ -270,7 +209,7 @@ fn Parser.read_gate(edit self, at: Size, rule: Rule) -> (Text?, Form) {
   proved require @has_own_names()
   claim if succeeds { @continues(old self) }
 
-  description = @read_description()
+  description = prose.read_description(edit @input)
   if not @input.eat_token("\{") { fail @mistake("expected `\{` and the gate's inputs") }
 
   var inputs = List<Input>()
@@ -324,42 +263,6 @@ fn Parser.read_name(edit self, wanted: Str) -> Name {
   }
 
   Name { at, text: name }
-}
-
-// Returns none if no description begins here, or it's blank.
-fn Parser.read_description(edit self) -> Text? {
-  at = @next_offset()
-  if not @input.eat("\"") { return none }
-
-  var description = ""
-  loop {
-    description.add(@input.eat_chars_while(c => c is not '"' | '\\' and not c.is_unsafe_to_print()))
-    if @input.eat("\"") {
-      return if description.is_blank() { none } else { description }
-    }
-
-    if @input.eat("\\\"") {
-      description.push('"')
-    } else if @input.eat("\\\\") {
-      description.push('\\')
-    } else {
-      fail match @input.peek() {
-        some('\r') if not @input.rest.starts_with("\r\n") => Mistake {
-          at,
-          message: "this description has no closing quote on its line, which ends at U+000D",
-        }
-        none | some('\n' | '\r') => Mistake {
-          at,
-          message: "this description has no closing quote on its line",
-        }
-        some('\\') => Mistake { at: @input.offset(), message: "write a backslash as `\\\\`" }
-        else => Mistake {
-          at: @input.offset(),
-          message: "a description can't have a tab, a control character or a direction mark",
-        }
-      }
-    }
-  }
 }
 
 // Returns none if no probability ends this definition. A gate can't have one.

@@ -46,6 +46,20 @@ test "a `#` is found to touch a word whatever description or comment comes befor
 expect refusal("outcome a = any \{ b = fault \"b#1\n c = fault \"c#2\" }")
   == "1:29: this description has no closing quote on its line"
 
+test "a stray line break is refused after any `#`, before any other mistake" {
+  start = each(`outcome a = fault "b#1"`, "outcome a#1", "outcome a#1\n#", "outcome = \n# b")
+  expect parse("{start}\r c = fault") fails Mistake(mistake)
+    and mistake.at == start.size
+    and mistake.message.starts_with("a comment's line has to end")
+}
+
+test "the first `#` that touches a word is reported before a mistake in the grammar" {
+  expect refusal("outcome = \"\\n\t\" a#1\nb#2").starts_with("1:18: a name can't have a `#`")
+}
+
+expect refusal("outcome a = fault \"b\rc\"")
+  == "1:19: this description has no closing quote on its line, which ends at U+000D"
+
 test "a description of only unusual spaces is none, and any other keeps its spaces" {
   expect parse("outcome a = fault \"\u{a0} \u{200b}\"").definitions[0].description is none
   expect parse(`outcome a = fault " b "`).definitions[0].description == " b "
