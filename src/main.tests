@@ -2,7 +2,7 @@
 // a main_*.tests file.
 import tasks
 import server/scenarios { CommandResult, run_command, write_file }
-import ./tool { alarm, sounders, with_tool }
+import ./tool { alarm, with_tool }
 
 test "a whole report, from a file or from standard input" with scenarios {
   expected = """
@@ -16,16 +16,16 @@ test "a whole report, from a file or from standard input" with scenarios {
        ! Common cause: supply is behind 1.1 and 1.2, which gate 1 counts as separate.
 
     Combinations of 2 faults: 1
-      C2 speaker: Open coil (1.1.1)
-       + buzzer (1.2.1)
+      C2 main.coil: Open coil (1.1.1)
+       + spare.coil: Open coil (1.2.1)
 
     Outline
       1 silent: No alarm sounds [ALL of]
-        1.1 The speaker is silent [ANY of]
-          1.1.1 speaker: Open coil [fault]
+        1.1 main: The main alarm is silent [instance of sounder, ANY of]
+          1.1.1 main.coil: Open coil [fault]
           1.1.2 supply: The 5 V rail fails [fault, shared]
-        1.2 [ANY of]
-          1.2.1 buzzer [fault]
+        1.2 spare: The spare alarm is silent [instance of sounder, ANY of]
+          1.2.1 spare.coil: Open coil [fault]
           1.2.2 supply: The 5 V rail fails [shared, see 1.1.2]
 
     """

@@ -1,6 +1,34 @@
 // What the command prints with --failed, and which names it refuses.
-import server/scenarios { CommandResult, run_command, write_file }
-import ./tool { alarm, sounders, with_tool }
+import server/scenarios { CommandResult, run_command }
+import ./tool { alarm, unrated_alarm, with_tool }
+
+test "once one coil has failed, the supply is no longer a common cause" with scenarios {
+  expected = """
+    Outcome: silent: No alarm sounds
+    Already failed: main.coil: Open coil (1.1.1)
+    The tree has 3 faults and 3 gates.
+
+    The search is complete. Every smallest combination is listed, of any size.
+
+    Single faults: 2
+      C1 supply: The 5 V rail fails (1.1.2)
+      C2 spare.coil: Open coil (1.2.1)
+
+    Outline
+      1 silent: No alarm sounds [ALL of]
+        1.1 main: The main alarm is silent [instance of sounder, ANY of]
+          1.1.1 main.coil: Open coil [fault, FAILED]
+          1.1.2 supply: The 5 V rail fails [fault, shared]
+        1.2 spare: The spare alarm is silent [instance of sounder, ANY of]
+          1.2.1 spare.coil: Open coil [fault]
+          1.2.2 supply: The 5 V rail fails [shared, see 1.1.2]
+
+    """
+
+  with_tool(() => {
+    expect run_command("alarm.ft --failed main.coil") == CommandResult { stdout: expected }
+  })
+}
 
 const infusion = `
   outcome overdose = any "The patient gets too much of the drug" {
@@ -279,12 +307,7 @@ test "what's under a settled gate counts in full if it has another way to the ou
   })
 }
 
-const two_sounders = `
-  outcome silent = all "No alarm sounds" { main = new sounder, spare = new sounder }
-  part sounder = any { coil = fault "Open coil" @ 0.01, supply }
-  supply = fault "The 5 V rail fails" @ 1e-6
-  fuse = fault
-  `
+const alarm_and_unused_fuse: Text = alarm + "fuse = fault"
 
 test "a failed fault that causes the outcome alone replaces the search and the ranking"
     with scenarios {
@@ -298,17 +321,17 @@ test "a failed fault that causes the outcome alone replaces the search and the r
 
     Outline
       1 silent: No alarm sounds [ALL of]
-        1.1 main [instance of sounder, ANY of]
+        1.1 main: The main alarm is silent [instance of sounder, ANY of]
           1.1.1 main.coil: Open coil [fault, 1.00e-2]
           1.1.2 supply: The 5 V rail fails [fault, FAILED, shared]
-        1.2 spare [instance of sounder, ANY of]
+        1.2 spare: The spare alarm is silent [instance of sounder, ANY of]
           1.2.1 spare.coil: Open coil [fault, 1.00e-2]
           1.2.2 supply: The 5 V rail fails [shared, see 1.1.2]
 
     """
 
   with_tool(() => {
-    expect run_command("--failed supply --rank 2", input: two_sounders)
+    expect run_command("--failed supply --rank 2", input: alarm_and_unused_fuse)
       == CommandResult { stdout: expected }
   })
 }
@@ -339,14 +362,14 @@ test "the failed fault may be the outcome, and its name may begin with a dash" w
 test "--failed refuses any name but a fault's in the tree, and a second use" with scenarios {
   with_tool(() => {
     for name in ["main", "fuse", "silent", "sounder", "coil", "main.supply", "Supply", "suppl"] {
-      expect run_command("--failed {name}", input: two_sounders) == CommandResult {
+      expect run_command("--failed {name}", input: alarm_and_unused_fuse) == CommandResult {
         exit_code: 2,
         stderr: "faulttree: --failed needs the full name of a fault in the tree, and `{name}` isn't one\n",
       }
     }
 
     for options in ["--failed main.coil --failed spare.coil", "-f supply --failed=supply"] {
-      expect run_command(options, input: two_sounders)
+      expect run_command(options, input: alarm_and_unused_fuse)
         == CommandResult { exit_code: 2, stderr: "faulttree: --failed can only be given once\n" }
     }
   })
@@ -368,9 +391,9 @@ test "a mistake or a tree that's too large comes before a wrong --failed" with s
 
 test "the other faults still need probabilities, but a wrong --failed comes first" with scenarios {
   with_tool(() => {
-    expect run_command("alarm.ft -r 1 -f suply").exit_code == 2
-    for name in ["speaker", "supply"] {
-      result = run_command("alarm.ft -r 1 -f {name}")
+    expect run_command("-r 1 -f suply", input: unrated_alarm).exit_code == 2
+    for name in ["main.coil", "supply"] {
+      result = run_command("-r 1 -f {name}", input: unrated_alarm)
       expect result.exit_code == 1 and result.stdout.is_empty()
       expect result.stderr.contains("has no probability") and not result.stderr.contains(name)
     }

@@ -1,6 +1,6 @@
 // What the command does when the size limit or one of the allowances of work cuts it short.
-import server/scenarios { CommandResult, run_command, write_file }
-import ./tool { alarm, sounders, with_tool }
+import server/scenarios { CommandResult, run_command }
+import ./tool { with_tool }
 
 test "a report says that the size limit cut it short, even if it found nothing" with scenarios {
   expected = """

@@ -1,6 +1,6 @@
 // What the command prints with --rank.
 import server/scenarios { CommandResult, run_command, write_file }
-import ./tool { alarm, sounders, with_tool }
+import ./tool { alarm, with_tool }
 
 test "a whole ranked report" with scenarios {
   expected = """
@@ -39,7 +39,7 @@ test "a whole ranked report" with scenarios {
     """
 
   with_tool(() => {
-    expect run_command("--rank 2", input: sounders()) == CommandResult { stdout: expected }
+    expect run_command("alarm.ft --rank 2") == CommandResult { stdout: expected }
   })
 }
 

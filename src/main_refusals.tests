@@ -1,7 +1,7 @@
 // What the command refuses in a file or an option, and what it says. The refusals of --failed are
 // in main_failed.tests.
 import server/scenarios { CommandResult, run_command, write_file }
-import ./tool { alarm, sounders, with_tool }
+import ./tool { alarm, alarm, unrated_alarm, with_tool }
 
 test "a mistake is reported with its place, and no report is printed" with scenarios {
   with_tool(() => {
@@ -98,13 +98,18 @@ test "a direction mark in a description is refused by its code" with scenarios {
   })
 }
 
+// Its supply has a probability, but its coils have none.
+const partly_rated_alarm: Text = alarm.replace(" @ 0.01", "")
+
 test "without --rank, probabilities are checked, but aren't needed or shown" with scenarios {
   with_tool(() => {
-    plain = run_command("", input: sounders(coil: "").replace("@ 1e-6", ""))
-    expect plain.exit_code == 0 and run_command("", input: sounders(coil: "")) == plain
-    expect run_command("", input: sounders(spare: "@ 0.02")) == CommandResult {
+    plain = run_command("", input: unrated_alarm)
+    expect plain.exit_code == 0 and run_command("", input: partly_rated_alarm) == plain
+
+    rated_gate = alarm.replace(`spare alarm is silent"`, `spare alarm is silent" @ 0.02`)
+    expect run_command("", input: rated_gate) == CommandResult {
       exit_code: 1,
-      stderr: "faulttree: standard input:3:53: the part `sounder` is a gate, "
+      stderr: "faulttree: standard input:5:53: the part `sounder` is a gate, "
         + "so its instance can't have a probability\n",
     }
   })
@@ -112,9 +117,9 @@ test "without --rank, probabilities are checked, but aren't needed or shown" wit
 
 test "with --rank, a fault with no probability is a mistake" with scenarios {
   with_tool(() => {
-    expect run_command("--rank 5", input: sounders(coil: "")) == CommandResult {
+    expect run_command("--rank 5", input: partly_rated_alarm) == CommandResult {
       exit_code: 1,
-      stderr: "faulttree: standard input:6:22: `main.coil` has no probability, which --rank needs. "
+      stderr: "faulttree: standard input:8:22: `main.coil` has no probability, which --rank needs. "
         + "Give it one, as in `@ 2e-3`\n",
     }
   })
