@@ -1,5 +1,6 @@
 // What the command prints with --rank.
 import server/scenarios { CommandResult, run_command, write_file }
+import ./devices { Wiring, Writer, alarmed_pairs, shared_safeguards }
 import ./tool { alarm, with_tool }
 
 test "a whole ranked report" with scenarios {
@@ -251,9 +252,7 @@ test "faults that are listed together, and then each in a pair, are ranked" with
 
     """
 
-  names = List.filled_by(20, n => "f{n}").join(" ")
-  pairs = List.filled_by(20, n => "all \{ f{n} = fault @ 1e-4, g{n} = fault @ 1e-3 }").join("\n")
-  input = "outcome harm = any \{ all \{ any \{ {names} }, alarm = fault @ 1e-3 } {pairs} }"
+  input = alarmed_pairs(Writer {})
   with_tool(() => {
     result = run_command("--rank 3", input: input)
     expect result.exit_code == 0 and result.stdout.starts_with(expected)
@@ -301,22 +300,19 @@ test "a device whose 40 hazards share 20 safeguards is ranked" with scenarios {
 
     """
 
-  // Each hazard's two safeguards, and each safeguard's rail.
-  guards = [
-    7, 18, 17, 4, 11, 15, 18, 2, 19, 0, 15, 8, 17, 7, 6, 15, 17, 19, 15, 12, 4, 7, 4, 16, 12, 0, 2,
-    5, 18, 1, 9, 0, 8, 15, 19, 12, 13, 12, 18, 14, 4, 11, 3, 1, 4, 15, 6, 8, 13, 9, 13, 16, 12, 18,
-    11, 17, 18, 13, 18, 7, 10, 0, 8, 5, 10, 17, 18, 19, 3, 6, 18, 8, 9, 3, 2, 15, 15, 2, 11, 2,
-  ]
-  rails = [3, 1, 0, 2, 3, 3, 0, 0, 4, 4, 0, 3, 5, 4, 2, 4, 2, 4, 1, 0]
-  var input = "outcome harm = any \{\n"
-  for n in 0..40 {
-    input.add("h{n} = all \{ i{n} = fault @ 1e-2, s{guards[2 * n]}, s{guards[2 * n + 1]} }\n")
+  wiring = Wiring {
+    first_safeguards: [
+      7, 17, 11, 18, 19, 15, 17, 6, 17, 15, 4, 4, 12, 2, 18, 9, 8, 19, 13, 18, 4, 3, 4, 6, 13, 13,
+      12, 11, 18, 18, 10, 8, 10, 18, 3, 18, 9, 2, 15, 11,
+    ],
+    second_safeguards: [
+      18, 4, 15, 2, 0, 8, 7, 15, 19, 12, 7, 16, 0, 5, 1, 0, 15, 12, 12, 14, 11, 1, 15, 8, 9, 16, 18,
+      17, 13, 7, 0, 5, 17, 19, 6, 8, 3, 15, 2, 2,
+    ],
+    rails: [3, 1, 0, 2, 3, 3, 0, 0, 4, 4, 0, 3, 5, 4, 2, 4, 2, 4, 1, 0],
   }
 
-  own = List.filled_by(20, n => "f{n} = fault @ 1e-4").join(" ")
-  input.add("}\npart guard(supply) = any \{ {own} supply }\n")
-  for n, rail in rails { input.add("s{n} = new guard(rail{rail})\n") }
-  for n in 0..6 { input.add("rail{n} = fault @ 1e-5\n") }
+  input = shared_safeguards(wiring, Writer {})
   with_tool(() => {
     result = run_command("--max-size 2 --rank 3", input: input)
     expect result.exit_code == 0 and result.stdout.starts_with(expected)
