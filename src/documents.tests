@@ -9,6 +9,17 @@ import ./probability as probabilities
 // tree, `@` in a name stands for the instance's name and a dot, and `$1` for parameter 1.
 pub data Cause { label: Label, needed: Size = 0, inputs: List<Cause> = [] }
 
+pub fn Cause.is_fault(self) -> Bool { @inputs.is_empty() }
+
+// Returns the names of the wanted causes from this one down, in the outline's order. A shared one
+// is named each time that it appears.
+pub fn Cause.names_where(self, is_wanted: fn(Cause) -> Bool) -> List<Text> {
+  var names = List<Text>()
+  if @label.name is some(name) and is_wanted(self) { names.push(name) }
+  for input in @inputs { names.append(input.names_where(is_wanted)) }
+  names
+}
+
 pub data Sample {
   text: Text,
   outcome: Cause,
@@ -60,7 +71,7 @@ pub fn random_document(seed: u32, rated_share: F64 = 0.5) -> Sample {
 
 // A part is used if one of its instances is in the tree, or something inside one is.
 fn Author.unused(self, outcome: Cause) -> List<Text> {
-  used = names_in(outcome)
+  used = outcome.names_where(_ => true)
   names =
     @shared.map(shared => shared.text).filter(name => not name.has('.') and not used.has(name))
   parts = @parts.filter(part => {
@@ -69,12 +80,6 @@ fn Author.unused(self, outcome: Cause) -> List<Text> {
   })
 
   names + parts.map(part => "part {part.name}")
-}
-
-fn names_in(cause: Cause) -> List<Text> {
-  var names = cause.inputs.flat_map(input => names_in(input))
-  if cause.label.name is some(name) { names.push(name) }
-  names
 }
 
 fn Author.part(edit self) -> Text {

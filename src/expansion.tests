@@ -1,6 +1,6 @@
-import scan
 import ./budget { OutOfWork }
 import ./documents { Cause, random_document }
+import ./mistakes { refusal }
 import ./open_tree { OpenTree }
 import ./parser
 import ./search
@@ -22,15 +22,6 @@ fn combinations(text: Str) -> Text {
   })
 
   named.sorted().join(" ")
-}
-
-fn refusal(text: Str) -> Text {
-  _ = expand_text(text) catch Mistake(mistake) {
-    position = scan.position(text, mistake.at)
-    return "{position.line}:{position.column}: {mistake.message}"
-  }
-
-  "accepted"
 }
 
 expect combinations(`outcome a = fault`) == "a"
@@ -63,17 +54,17 @@ test "definitions that the outcome doesn't use are named" {
 
 test "an unknown name is refused, whether or not the outcome uses it" {
   message = "`Mains` isn't defined. For a new fault, write `Mains = fault`"
-  expect refusal(`outcome top = all { mains = fault, Mains }`) == "1:36: {message}"
-  expect refusal(`outcome mains = fault spare = any { Mains }`) == "1:37: {message}"
+  expect refusal(expand_text, `outcome top = all { mains = fault, Mains }`) == "1:36: {message}"
+  expect refusal(expand_text, `outcome mains = fault spare = any { Mains }`) == "1:37: {message}"
 }
 
 test "a cause of itself is refused" {
-  expect refusal(`outcome top = any { top }`) == "1:9: `top` is among its own causes"
-  expect refusal(`outcome top = any { b } a = any { all { b = any { a } } }`)
+  expect refusal(expand_text, `outcome top = any { top }`) == "1:9: `top` is among its own causes"
+  expect refusal(expand_text, `outcome top = any { b } a = any { all { b = any { a } } }`)
     == "1:41: `b` is among its own causes"
 }
 
-expect refusal(`outcome top = fault a = any { b } b = any { a }`) == "accepted"
+expect refusal(expand_text, `outcome top = fault a = any { b } b = any { a }`) == "accepted"
 
 // Returns a tree with this many levels, none of which is written inside another.
 fn chain(levels: Int) -> Text {
@@ -84,7 +75,8 @@ fn chain(levels: Int) -> Text {
 
 test "a chain of names is accepted up to the limit on levels, and refused past it" {
   expect combinations(chain(1_000)) == "n1000"
-  expect refusal(chain(1_001)) == "1001:1: the tree is more than 1,000 levels deep here"
+  expect refusal(expand_text, chain(1_001))
+    == "1001:1: the tree is more than 1,000 levels deep here"
 }
 
 test "each instance has its own faults, and shares what's defined outside its part" {
@@ -139,35 +131,38 @@ test "a probability on a gate's instance is refused, whether or not the outcome 
     "outcome top = fault part q = any \{\na = new p @ 0.5 }",
   )
 
-  expect refusal("{text} part p = any \{ f = fault }")
+  expect refusal(expand_text, "{text} part p = any \{ f = fault }")
     == "2:13: the part `p` is a gate, so its instance can't have a probability"
 }
 
 expect expand_text(`outcome top = fault part p = any { a = fault } x = new p`).unused
   == ["x", "part p"]
 
-expect refusal(`outcome top = new p`) == "1:19: there's no part `p`"
+expect refusal(expand_text, `outcome top = new p`) == "1:19: there's no part `p`"
 
-expect refusal(`outcome top = any { p } part p = fault`)
+expect refusal(expand_text, `outcome top = any { p } part p = fault`)
   == "1:21: `p` is a part. For an instance of it, write `NAME = new p`"
 
-expect refusal(`outcome top = any { a = new p, cpu } part p = any { cpu = fault }`)
+expect refusal(expand_text, `outcome top = any { a = new p, cpu } part p = any { cpu = fault }`)
   == "1:32: `cpu` isn't defined. For a new fault, write `cpu = fault`"
 
-expect refusal(`outcome top = new p part p = any { clock = fault } clock = fault`)
+expect refusal(expand_text, `outcome top = new p part p = any { clock = fault } clock = fault`)
   == "1:36: `clock` is defined both in the part `p` and outside it. "
     + "To share it, write just its name, or else rename one"
 
-expect refusal(`outcome top = new p part p = any { a = new q } part q = any { b = new p }`)
-  == "1:63: the part `p` contains an instance of itself"
+expect refusal(
+  expand_text,
+  `outcome top = new p part p = any { a = new q } part q = any { b = new p }`,
+) == "1:63: the part `p` contains an instance of itself"
 
 test "a part that contains itself is refused where a long circle closes" {
   parts = List.filled_by(6, n => "part p{n} = any \{ a = new p{(n + 1) % 6} }")
-  expect refusal("outcome top = new p0\n{parts.join("\n")}")
+  expect refusal(expand_text, "outcome top = new p0\n{parts.join("\n")}")
     == "7:17: the part `p0` contains an instance of itself"
 }
 
-expect refusal(`outcome top = new p part p = any { top }`) == "1:9: `top` is among its own causes"
+expect refusal(expand_text, `outcome top = new p part p = any { top }`)
+  == "1:9: `top` is among its own causes"
 
 test "parts that double sixty times run out of work, and not of memory" {
   var text = "outcome top = new p0 part p60 = fault\n"
@@ -242,34 +237,35 @@ test "each parameter stands for the argument in its own position" {
   expect combinations(text) == "clock+mains mains+top.cpu"
 }
 
-expect refusal(`outcome top = new p part p(x) = any { x }`)
+expect refusal(expand_text, `outcome top = new p part p(x) = any { x }`)
   == "1:19: the part `p` takes 1 cause, but is given 0"
 
-expect refusal(`outcome top = new p(y, y) y = fault part p(x) = any { x }`)
+expect refusal(expand_text, `outcome top = new p(y, y) y = fault part p(x) = any { x }`)
   == "1:19: the part `p` takes 1 cause, but is given 2"
 
-expect refusal(`outcome top = new p(y) part p(x) = any { x }`)
+expect refusal(expand_text, `outcome top = new p(y) part p(x) = any { x }`)
   == "1:21: `y` isn't defined. For a new fault, write `y = fault`"
 
-expect refusal(`outcome top = new p(top) part p(x) = any { x }`)
+expect refusal(expand_text, `outcome top = new p(top) part p(x) = any { x }`)
   == "1:9: `top` is among its own causes"
 
-expect refusal(`outcome top = fault part p(x) = fault`) == "1:28: the part `p` never uses `x`"
+expect refusal(expand_text, `outcome top = fault part p(x) = fault`)
+  == "1:28: the part `p` never uses `x`"
 
 test "each parameter has to be used by its own part" {
-  expect refusal(`outcome top = fault part p(x, y) = any { x }`)
+  expect refusal(expand_text, `outcome top = fault part p(x, y) = any { x }`)
     == "1:31: the part `p` never uses `y`"
-  expect refusal(`outcome top = fault part p(x) = any { x } part q(x) = fault`)
+  expect refusal(expand_text, `outcome top = fault part p(x) = any { x } part q(x) = fault`)
     == "1:50: the part `q` never uses `x`"
 }
 
-expect refusal(`outcome top = fault part p(x, x) = any { x }`)
+expect refusal(expand_text, `outcome top = fault part p(x, x) = any { x }`)
   == "1:31: `x` is defined twice in the part `p`"
 
-expect refusal(`outcome top = fault part p(x) = any { x = fault }`)
+expect refusal(expand_text, `outcome top = fault part p(x) = any { x = fault }`)
   == "1:28: `x` is defined twice in the part `p`"
 
-expect refusal(`outcome x = fault part p(x) = any { x }`)
+expect refusal(expand_text, `outcome x = fault part p(x) = any { x }`)
   .starts_with("1:26: `x` is defined both in")
 
 test "a dotted name is the very fault that's in the instance, whichever comes first" {
@@ -291,30 +287,33 @@ test "two instances can each depend on a fault in the other" {
   expect combinations(text) == "a.clock a.cpu+b.cpu b.clock"
 }
 
-expect refusal(`outcome top = any { a = fault, a.b }`)
+expect refusal(expand_text, `outcome top = any { a = fault, a.b }`)
   == "1:34: a dot can only follow an instance's name"
 
-expect refusal(`outcome top = any { a = new p, a.top } part p = fault`)
+expect refusal(expand_text, `outcome top = any { a = new p, a.top } part p = fault`)
   == "1:34: the part `p` doesn't define `top`"
 
 test "no dots can follow a parameter, in a gate or in an argument" {
   dotted = each("x.y", "x.y.z", "x.y.z.w")
   message = "`x` is a parameter, so a dot can't follow it"
-  expect refusal("outcome top = fault part p(x) = any \{ {dotted} }") == "1:39: {message}"
-  expect refusal("outcome top = fault part p(x) = any \{ a = new p({dotted}) }")
+  expect refusal(expand_text, "outcome top = fault part p(x) = any \{ {dotted} }")
+    == "1:39: {message}"
+  expect refusal(expand_text, "outcome top = fault part p(x) = any \{ a = new p({dotted}) }")
     == "1:49: {message}"
 }
 
 test "a later dot is checked like the first" {
   parts = `part p = any { b = new q, c = fault } part q = any { d = fault }`
-  expect refusal("outcome top = any \{ a = new p, a.b.c } {parts}")
+  expect refusal(expand_text, "outcome top = any \{ a = new p, a.b.c } {parts}")
     == "1:36: the part `q` doesn't define `c`"
-  expect refusal("outcome top = any \{ a = new p, a.b.d.d } {parts}")
+  expect refusal(expand_text, "outcome top = any \{ a = new p, a.b.d.d } {parts}")
     == "1:38: a dot can only follow an instance's name"
 }
 
-expect refusal(`outcome top = any { f = fault, a = new p(f), a.x } part p(x) = any { x }`)
-  == "1:48: the part `p` doesn't define `x`"
+expect refusal(
+  expand_text,
+  `outcome top = any { f = fault, a = new p(f), a.x } part p(x) = any { x }`,
+) == "1:48: the part `p` doesn't define `x`"
 
 fn written_out(expansion: Expansion, id: EventId) -> Cause {
   label = expansion.labels[id]
@@ -370,7 +369,7 @@ test "wherever a `#` is put, it's refused if it touches a word, and otherwise it
     if text[at - 1] is 'a'..='z' | 'A'..='Z' | '0'..='9' | '_' | '-' {
       expect expand_text(commented) fails Mistake(mistake) and mistake.at == at
     } else {
-      expect refusal(commented) == refusal("{before}\n{after}")
+      expect refusal(expand_text, commented) == refusal(expand_text, "{before}\n{after}")
     }
   }
 }
@@ -388,6 +387,6 @@ test "a new name is refused exactly when the file or any part already has it" (s
   text = random_document(seed).text
   words = text.split_in(ascii_set(" \n.,()")).list()
   for name in ["t1", "t9", "n0", "n3", "x0", "x2"] {
-    expect (refusal("{text}\n{name} = fault") != "accepted") == words.has(name)
+    expect (refusal(expand_text, "{text}\n{name} = fault") != "accepted") == words.has(name)
   }
 }

@@ -1,11 +1,4 @@
-fn refusal(text: Str) -> Text {
-  _ = parse(text) catch mistake {
-    position = scan.position(text, mistake.at)
-    return "{position.line}:{position.column}: {mistake.message}"
-  }
-
-  "accepted"
-}
+import ./mistakes { refusal }
 
 test "gates nest, and an input is defined in place or named" {
   document = parse("outcome top = at least 2 \"Top\" \{ a = fault, all \{ a } b } # b = fault")
@@ -43,7 +36,7 @@ test "a `#` is found to touch a word whatever description or comment comes befor
   expect parse("{start}#2\n}") fails Mistake(mistake) and mistake.at == start.size
 }
 
-expect refusal("outcome a = any \{ b = fault \"b#1\n c = fault \"c#2\" }")
+expect refusal(parse, "outcome a = any \{ b = fault \"b#1\n c = fault \"c#2\" }")
   == "1:29: this description has no closing quote on its line"
 
 test "a stray line break is refused after any `#`, before any other mistake" {
@@ -54,10 +47,10 @@ test "a stray line break is refused after any `#`, before any other mistake" {
 }
 
 test "the first `#` that touches a word is reported before a mistake in the grammar" {
-  expect refusal("outcome = \"\\n\t\" a#1\nb#2").starts_with("1:18: a name can't have a `#`")
+  expect refusal(parse, "outcome = \"\\n\t\" a#1\nb#2").starts_with("1:18: a name can't have a `#`")
 }
 
-expect refusal("outcome a = fault \"b\rc\"")
+expect refusal(parse, "outcome a = fault \"b\rc\"")
   == "1:19: this description has no closing quote on its line, which ends at U+000D"
 
 test "a description of only unusual spaces is none, and any other keeps its spaces" {
@@ -66,8 +59,10 @@ test "a description of only unusual spaces is none, and any other keeps its spac
 }
 
 test "a name may begin with a reserved word" {
-  expect refusal("outcome any-leak = any \{ alarm = fault, at_rest = fault, faulty = fault }")
-    == "accepted"
+  expect refusal(
+    parse,
+    "outcome any-leak = any \{ alarm = fault, at_rest = fault, faulty = fault }",
+  ) == "accepted"
 }
 
 test "a name may have any ASCII letter or digit" {
@@ -77,13 +72,13 @@ test "a name may have any ASCII letter or digit" {
 
 test "no reserved word can be a name" {
   word = each("all", "any", "at", "fault", "new", "outcome", "part")
-  expect refusal("outcome {word} = fault")
+  expect refusal(parse, "outcome {word} = fault")
     == "1:9: expected a name, but `{word}` is a reserved word"
 }
 
 test "a description can't have a character that would rewrite the report on a terminal" {
   control = each('\u{0}', '\u{8}', '\u{1b}', '\u{7f}', '\u{9b}', '\u{202e}')
-  expect refusal("outcome a = fault \"{control}\"")
+  expect refusal(parse, "outcome a = fault \"{control}\"")
     == "1:20: a description can't have a tab, a control character or a direction mark. "
       + "The character here is {code_of(control)}"
 }
@@ -95,7 +90,7 @@ test "a description refuses just the characters that are unsafe to print, and na
     c = Char.of(u32(number)) else continue
     if c is '"' | '\\' | '\n' { continue }
 
-    message = refusal("outcome a = fault \"b{c}c\"")
+    message = refusal(parse, "outcome a = fault \"b{c}c\"")
     expect if c.is_unsafe_to_print() {
       message.ends_with(code_of(c))
     } else {
@@ -118,65 +113,74 @@ test "a character that can't be seen is named wherever a refusal points at it" {
   }
 }
 
-expect refusal("a = fault")
+expect refusal(parse, "a = fault")
   == "1:10: there's no outcome. Write one as `outcome NAME = any \{ ... }`"
 
-expect refusal("outcome a = fault\noutcome b = fault")
+expect refusal(parse, "outcome a = fault\noutcome b = fault")
   == "2:1: a file has one outcome, and there's already one on line 1"
 
-expect refusal("outcome a = any \{\n b = fault\n b = fault }")
+expect refusal(parse, "outcome a = any \{\n b = fault\n b = fault }")
   == "3:2: `b` is already defined on line 2. To share it, write just its name"
 
-expect refusal("outcome a = any \{\n a = fault }")
+expect refusal(parse, "outcome a = any \{\n a = fault }")
   == "2:2: `a` is already defined on line 1. To share it, write just its name"
 
-expect refusal("outcome a fault") == "1:11: expected `=` after `a`"
-expect refusal("outcome all = fault") == "1:9: expected a name, but `all` is a reserved word"
-expect refusal("outcome a = b") == "1:13: expected `fault`, `all`, `any`, `at least` or `new`"
-expect refusal("outcome a = any b") == "1:17: expected `\{` and the gate's inputs"
-expect refusal("outcome a = any \{ b") == "1:13: this gate has no closing `}`"
-expect refusal("outcome a = any \{ b; c }") == "1:20: expected an input or `}`"
-expect refusal("outcome a = all \{}") == "1:13: this gate has no inputs"
-expect refusal("outcome a = any \{ fault }") == "1:19: a fault needs a name, as in `NAME = fault`"
-expect refusal("outcome a = at most 1 \{ b }") == "1:16: expected `least` after `at`"
+expect refusal(parse, "outcome a fault") == "1:11: expected `=` after `a`"
+expect refusal(parse, "outcome all = fault") == "1:9: expected a name, but `all` is a reserved word"
 
-expect refusal("outcome a = at least 3 \{ b c }")
+expect refusal(parse, "outcome a = b")
+  == "1:13: expected `fault`, `all`, `any`, `at least` or `new`"
+
+expect refusal(parse, "outcome a = any b") == "1:17: expected `\{` and the gate's inputs"
+expect refusal(parse, "outcome a = any \{ b") == "1:13: this gate has no closing `}`"
+expect refusal(parse, "outcome a = any \{ b; c }") == "1:20: expected an input or `}`"
+expect refusal(parse, "outcome a = all \{}") == "1:13: this gate has no inputs"
+
+expect refusal(parse, "outcome a = any \{ fault }")
+  == "1:19: a fault needs a name, as in `NAME = fault`"
+
+expect refusal(parse, "outcome a = at most 1 \{ b }") == "1:16: expected `least` after `at`"
+
+expect refusal(parse, "outcome a = at least 3 \{ b c }")
   == "1:13: this gate needs 3 inputs, but has only 2"
 
-expect refusal("outcome a = at least 9 \{ b c }")
+expect refusal(parse, "outcome a = at least 9 \{ b c }")
   == "1:13: this gate needs 9 inputs, but has only 2"
 
-expect refusal("outcome a = fault \"b\n\"")
+expect refusal(parse, "outcome a = fault \"b\n\"")
   == "1:19: this description has no closing quote on its line"
 
-expect refusal("outcome a = fault \"b\r\n\"")
+expect refusal(parse, "outcome a = fault \"b\r\n\"")
   == "1:19: this description has no closing quote on its line"
 
-expect refusal(`outcome a = fault "\n"`) == "1:20: write a backslash as `\\\\`"
+expect refusal(parse, `outcome a = fault "\n"`) == "1:20: write a backslash as `\\\\`"
 
-expect refusal("outcome a = fault \"\t\"")
+expect refusal(parse, "outcome a = fault \"\t\"")
   == "1:20: a description can't have a tab, a control character or a direction mark. "
     + "The character here is U+0009"
 
-expect refusal("part p = fault\npart p = fault") == "2:6: there's already a part `p`, on line 1"
-expect refusal("part p = new q") == "1:10: expected `fault`, `all`, `any` or `at least`"
+expect refusal(parse, "part p = fault\npart p = fault")
+  == "2:6: there's already a part `p`, on line 1"
 
-expect refusal(`outcome a = any { new p }`)
+expect refusal(parse, "part p = new q") == "1:10: expected `fault`, `all`, `any` or `at least`"
+
+expect refusal(parse, `outcome a = any { new p }`)
   == "1:19: an instance needs a name, as in `NAME = new PART`"
 
-expect refusal("part p(a.b) = fault") == "1:8: a parameter's name can't have a dot"
-expect refusal("part p(a.b.c) = fault") == "1:8: a parameter's name can't have a dot"
-expect refusal(`outcome a = any { b. }`) == "1:22: expected a name after the dot"
+expect refusal(parse, "part p(a.b) = fault") == "1:8: a parameter's name can't have a dot"
+expect refusal(parse, "part p(a.b.c) = fault") == "1:8: a parameter's name can't have a dot"
+expect refusal(parse, `outcome a = any { b. }`) == "1:22: expected a name after the dot"
 
 test "a gate's count has to be a number from 1 up" {
   count = each("0", "-1", "two", "", "99999999999999999999")
-  expect refusal("outcome a = at least {count}\{ b }")
+  expect refusal(parse, "outcome a = at least {count}\{ b }")
     == "1:22: expected a number of inputs, from 1 up, after `at least`"
 }
 
 test "nesting is accepted up to its limit, and refused past it" {
-  expect refusal("outcome a = " + "any\{".repeat(1_000) + "b" + "}".repeat(1_000)) == "accepted"
-  expect refusal("outcome a = " + "any\{".repeat(1_001))
+  expect refusal(parse, "outcome a = " + "any\{".repeat(1_000) + "b" + "}".repeat(1_000))
+    == "accepted"
+  expect refusal(parse, "outcome a = " + "any\{".repeat(1_001))
     == "1:4016: gates are nested more than 1,000 deep"
 }
 
@@ -189,7 +193,7 @@ test "a probability ends a fault, after any description" {
 test "a value that isn't a probability is refused, even where it's unused" {
   value = each("", "0", "1.5", "1e-31", "-0.5", ".5", "1.", "1e", "0.5x", "0.5.5", "0,5", "low")
   definition = each("spare1 = fault", "part q = fault", "spare1 = new p")
-  expect refusal("outcome a = fault part p = fault\n{definition} @ {value}")
+  expect refusal(parse, "outcome a = fault part p = fault\n{definition} @ {value}")
     == "2:18: expected a probability from 1e-30 to 1, such as `0.002` or `2e-3`"
 }
 
@@ -207,6 +211,6 @@ test "a probability anywhere else is refused there" {
   )
 
   column = text.cut_last('@').0.size + 1
-  expect refusal(text).starts_with("1:{column}: expected ")
-  expect refusal(text).ends_with(". A probability can only end a fault's definition")
+  expect refusal(parse, text).starts_with("1:{column}: expected ")
+  expect refusal(parse, text).ends_with(". A probability can only end a fault's definition")
 }

@@ -1,6 +1,6 @@
 // What a report says with enough work and no ranking. report_limits.tests and report_ranking.tests
 // have the rest.
-import ./documents { Cause, Sample, random_document }
+import ./documents { Sample, random_document }
 import ./model
 import ./report_model { ModelReport }
 import ./report_reader { notation_for, printed_combinations, report_lines }
@@ -95,13 +95,8 @@ test "a random document's report is the one that's worked out by substitution" (
   expect_model_report(random_document(seed), [])
 }
 
-fn fault_names(cause: Cause) -> List<Text> {
-  if cause.inputs.is_empty() { return [cause.label.name else panic("faults have names")] }
-  cause.inputs.flat_map(input => fault_names(input))
-}
-
 test "so is its report with any one of its faults failed" (seed: u32, which: u16) {
   document = random_document(seed)
-  names = fault_names(document.outcome)
+  names = document.outcome.names_where(cause => cause.is_fault())
   expect_model_report(document, [names[Int(which) % names.size]])
 }

@@ -1,6 +1,6 @@
 // What --rank adds to a report.
 import ./analysis { Request }
-import ./documents { Cause, random_document }
+import ./documents { random_document }
 import ./exact
 import ./job
 import ./model
@@ -35,19 +35,13 @@ test "no fault matters if the outcome is certain without it" {
   expect lines.has("Faults that matter most: none")
 }
 
-fn faults_with_no_probability(cause: Cause) -> List<Text> {
-  if cause.inputs.is_empty() and cause.label.probability is none {
-    return [cause.label.name else panic("faults have names")]
-  }
-
-  cause.inputs.flat_map(input => faults_with_no_probability(input))
-}
-
 test "ranking refuses the outline's first fault with no probability, and no unused one" (
   seed: u32,
 ) {
   document = random_document(seed, rated_share: 0.7)
-  if faults_with_no_probability(document.outcome).first() is some(name) {
+  unrated =
+    document.outcome.names_where(cause => cause.is_fault() and cause.label.probability is none)
+  if unrated.first() is some(name) {
     expect report_lines(document.text, 1, rank: 1) fails Mistake(mistake)
       and mistake.message.starts_with("`{name}` has no probability")
   } else {
