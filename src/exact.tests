@@ -13,6 +13,8 @@ fn Exact.denominator(self) -> Nat { nat(10).pow(@places) }
 
 fn minus(a: Nat, b: Nat) -> Nat { a.checked_sub(b) else panic("a probability isn't negative") }
 
+pub fn certain() -> Exact { Exact { digits: nat(1), places: 0 } }
+
 pub fn Exact.written(self) -> Text { "{@digits}e-{@places}" }
 
 // Has one for each event. Round numbers make ties and halves, and the others are near 0 or 1.

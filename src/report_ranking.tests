@@ -84,7 +84,7 @@ test "ranking takes a failed fault as certain, whatever is written for it" (seed
   text = notation_for(tree, probabilities)
   plain = report_lines(text, 3, failed: ["e{fault}"])
 
-  probabilities[fault] = exact.product([])
+  probabilities[fault] = exact.certain()
   blocks = if model.causes(tree, [fault]) {
     List<List<Text>>()
   } else {

@@ -1,5 +1,5 @@
 // Works out how likely a tree's outcome is, and how much of that each fault accounts for.
-import ./budget { Budget, OutOfWork }
+import ./budget { Budget }
 import ./diagram { Diagram }
 import ./open_tree { OpenTree }
 import ./probability { Probability, certain, impossible }

@@ -1,35 +1,62 @@
-import ./exact
-import ./model { gate, random_assembly, random_tree }
-import ./tree { Event }
+import ./budget { OutOfWork }
+import ./exact { Exact }
+import ./expansion
+import ./model { random_assembly, random_tree }
+import ./parser
 
-fn assess_written(tree: Tree, numbers: [Text]) -> Risk {
-  probabilities = numbers.map(number => probability.parse(number) else panic("it's in range"))
+fn tree_of(text: Str, failed: Str? = none) -> Tree {
   var budget = Budget { steps: 1_000_000 }
-  assess(OpenTree(tree), fault => probabilities[fault], edit budget)
+  var expanded = expansion.expand(parser.parse(text), edit budget)
+  if failed is some(name) { expect expanded.mark_failed(name) }
+  expanded.tree
+}
+
+// Repeats some notation, with `$` standing for each number from 0 up.
+fn numbered(count: Size, text: Str) -> Text {
+  List.filled_by(count, n => text.replace("$", "{n}")).join(" ")
+}
+
+fn parsed(number: Str) -> Probability { probability.parse(number) else panic("it's in range") }
+
+fn assess_fully(tree: Tree, probability_of: fn(EventId) -> Probability) -> Risk {
+  var budget = Budget { steps: 1_000_000 }
+  assess(OpenTree(tree), probability_of, edit budget)
+}
+
+fn steps_to_assess(tree: Tree, allowance: Size = 1_000_000) -> Int {
+  var budget = Budget { steps: allowance }
+  _ = assess(OpenTree(tree), _ => certain, edit budget)
+  allowance - budget.steps
+}
+
+// Expects the figures that come from adding up every set of faults in exact fractions. Gates and
+// the fault `unranked` account for none of the outcome.
+fn expect_exact(risk: Risk, tree: Tree, probabilities: [Exact], unranked: EventId? = none) {
+  expect "{risk.outcome.figure()}" == exact.outcome(tree, probabilities).printed()
+  for id, event in tree.events {
+    is_ranked = event is :fault and unranked != id
+    expected = if is_ranked { exact.share(tree, probabilities, id) } else { 0 }
+    expect risk.avoidable[id].thousandths_of(risk.outcome) == expected
+  }
 }
 
 test "the figures are those from adding up every set of faults exactly" (seed: u32) {
   tree = each(random_tree(seed), random_assembly(seed))
   probabilities = exact.random_probabilities(tree, seed)
-  risk = assess_written(tree, probabilities.map(number => number.written()))
-  expect "{risk.outcome.figure()}" == exact.outcome(tree, probabilities).printed()
-  for id, event in tree.events {
-    expected = if event is :fault { exact.share(tree, probabilities, id) } else { 0 }
-    expect risk.avoidable[id].thousandths_of(risk.outcome) == expected
-  }
+  risk = assess_fully(tree, fault => parsed(probabilities[fault].written()))
+  expect_exact(risk, tree, probabilities)
 }
 
 test "a shared cause counts once" {
-  tree = Tree { events: [:fault, gate(1, [0]), gate(each(1, 2, 3), [0, 0, 1])] }
-  expect "{assess_written(tree, ["0.1"]).outcome.figure()}" == "1.00e-1"
+  tree = tree_of("outcome top = at least {each(1, 2, 3)} \{ a = fault, a, any \{ a } }")
+  expect "{assess_fully(tree, _ => parsed("0.1")).outcome.figure()}" == "1.00e-1"
 }
 
 test "many tiny faults add up, though one minus each is one to 25 digits" {
-  all: List<Size> = List.filled_by(2_000, id => id)
-  tree = Tree { events: List.filled(2_000, Event.fault) + [gate(1, all)] }
-  risk = assess_written(tree, all.map(_ => "1e-30"))
+  tree = tree_of("outcome top = any \{ {numbered(2_000, "f$ = fault")} }")
+  risk = assess_fully(tree, _ => parsed("1e-30"))
   expect "{risk.outcome.figure()}" == "2.00e-27"
-  expect all.all(fault => risk.avoidable[fault].thousandths_of(risk.outcome) == 1)
+  expect risk.avoidable[..2_000].all(share => share.thousandths_of(risk.outcome) == 1)
 }
 
 test "with a failed fault, the figures are those for a probability of one" (seed: u32, which: u8) {
@@ -37,20 +64,10 @@ test "with a failed fault, the figures are those for a probability of one" (seed
   faults = model.fault_sets(tree, 1)[1..].map(set => set[0])
   failed = faults[Int(which) % faults.size]
   var probabilities = exact.random_probabilities(tree, seed)
-  risk = assess_written(Tree { ..tree, failed }, probabilities.map(number => number.written()))
+  risk = assess_fully(Tree { ..tree, failed }, fault => parsed(probabilities[fault].written()))
 
-  probabilities[failed] = exact.product([])
-  expect "{risk.outcome.figure()}" == exact.outcome(tree, probabilities).printed()
-  for id in faults {
-    expected = if id == failed { 0 } else { exact.share(tree, probabilities, id) }
-    expect risk.avoidable[id].thousandths_of(risk.outcome) == expected
-  }
-}
-
-fn steps_to_assess(tree: Tree) -> Int {
-  var budget = Budget { steps: 1_000_000 }
-  _ = assess(OpenTree(tree), _ => certain, edit budget)
-  1_000_000 - budget.steps
+  probabilities[failed] = exact.certain()
+  expect_exact(risk, tree, probabilities, unranked: failed)
 }
 
 test "assessing takes no work for what's under a settled gate" (seed: u32) {
@@ -61,11 +78,10 @@ test "assessing takes no work for what's under a settled gate" (seed: u32) {
 }
 
 test "a settled gate that lists faults first doesn't decide their order" {
-  // Fault 0 has failed, and faults 1 to 40 are in pairs that are 20 apart.
-  pairs = List.filled_by(20, n => gate(2, [1 + n, 21 + n]))
-  settled = gate(1, List.filled_by(41, id => id))
-  top: List<Event> = [settled, gate(1, List.filled_by(20, n => 41 + n)), gate(2, [61, 62])]
-  tree = Tree { events: List.filled(41, Event.fault) + pairs + top, failed: 0 }
+  // If every `a` came before every `b`, the diagram would have to remember each set of them.
+  settled = "any \{ relay = fault {numbered(20, "a$ = fault")} {numbered(20, "b$ = fault")} }"
+  pairs = numbered(20, `all { a$, b$ }`)
+  tree = tree_of("outcome top = all \{ {settled}, any \{ {pairs} } }", failed: "relay")
   expect steps_to_assess(tree) < 1_000
 }
 
@@ -80,32 +96,26 @@ test "the figures are as exact in the other order, whichever fault has failed" (
   open = OpenTree(tree)
   order = questions.shared_first(open, questions.written_order(open))
   diagram = Diagram(Plan(open, order), edit budget)
-  risk = figures(tree, diagram, fault => {
-    probability.parse(probabilities[fault].written()) else panic("it's in range")
-  })
-
-  expect "{risk.outcome.figure()}" == exact.outcome(tree, probabilities).printed()
-  for id, event in tree.events {
-    is_ranked = event is :fault and tree.failed != id
-    expected = if is_ranked { exact.share(tree, probabilities, id) } else { 0 }
-    expect risk.avoidable[id].thousandths_of(risk.outcome) == expected
-  }
+  risk = figures(tree, diagram, fault => parsed(probabilities[fault].written()))
+  expect_exact(risk, tree, probabilities, unranked: tree.failed)
 }
 
 test "the two orders share one allowance, and one order alone gets all of it" {
-  // These 12 pairs are 12 apart, since one gate lists their first faults first.
-  pairs = List.filled_by(12, n => gate(2, [n, 12 + n]))
-  top: List<Event> = [
-    gate(12, List.filled_by(12, n => n)),
-    gate(1, List.filled_by(13, n => 36 - n)),
-  ]
-  paired = Tree { events: List.filled(24, Event.fault) + pairs + top }
-  var budget = Budget { steps: 4_000 }
-  _ = assess(OpenTree(paired), _ => certain, edit budget)
-  expect 0 < budget.steps < 1_000
+  // The written order has every `a` before any `b`, so it uses up its 3,000 steps.
+  pairs = numbered(12, `all { a$, b$ = fault }`)
+  paired = tree_of("outcome top = any \{ all \{ {numbered(12, "a$ = fault")} } {pairs} }")
+  expect 3_000 < steps_to_assess(paired, allowance: 4_000) < 4_000
 
-  vote = Tree { events: List.filled(24, Event.fault) + [gate(9, List.filled_by(24, n => n))] }
-  budget = Budget { steps: steps_to_assess(vote) }
-  _ = assess(OpenTree(vote), _ => certain, edit budget)
-  expect budget.steps == 0
+  vote = tree_of("outcome top = at least 9 \{ {numbered(24, "f$ = fault")} }")
+  needed = steps_to_assess(vote)
+  expect steps_to_assess(vote, allowance: needed) == needed
+}
+
+test "if the other order is no help, the written one has to fit in three quarters" {
+  // The shared pair makes the orders differ, but the vote takes most of the work in either.
+  shared = `all { a = fault, b = fault }, all { a, c = fault }, all { b, d = fault }`
+  tree = tree_of("outcome top = any \{ {shared}, at least 9 \{ {numbered(24, "f$ = fault")} } }")
+  enough = steps_to_assess(tree) * 4 / 3
+  expect steps_to_assess(tree, allowance: enough) succeeds
+  expect steps_to_assess(tree, allowance: enough - 2) fails OutOfWork {}
 }
