@@ -201,7 +201,7 @@ fn Builder.first_level(self, choice: Choice) -> Level {
   min(@nodes[choice.test].level, min(@nodes[choice.then].level, @nodes[choice.otherwise].level))
 }
 
-// Returns what's left of a choice once it's known the answer to its first question.
+// Returns what's left of a choice once its first question, at `level`, has the answer `occurs`.
 fn Builder.given(self, choice: Choice, level: Level, occurs: Bool) -> Choice {
   proved require has_operands(@nodes, choice) and choice.test >= 2 and level == @first_level(choice)
   claim has_operands(@nodes, result) and @first_level(result) > level

@@ -99,9 +99,9 @@ fn Author.part(edit self) -> Text {
   "part {name}{@parenthesized(parameters)} = {body.text}"
 }
 
-fn Author.definition(edit self, levels: Int) -> Written {
+fn Author.definition(edit self, depth_left: Int) -> Written {
   choice = @rng.below(4)
-  if choice == 0 and levels > 0 { return @named_gate(levels - 1) }
+  if choice == 0 and depth_left > 0 { return @named_gate(depth_left - 1) }
   if choice >= 2 and not @parts.is_empty() { return @instance() }
 
   fault = @fault()
@@ -125,15 +125,15 @@ fn Author.add_probability(edit self, edit fault: Written) {
   fault.cause.label.probability = probabilities.parse(number)
 }
 
-fn Author.named_gate(edit self, levels: Int) -> Written {
-  gate = @gate(levels, false)
+fn Author.named_gate(edit self, depth_left: Int) -> Written {
+  gate = @gate(depth_left, false)
   @define(@next_name(), gate)
 }
 
 // A part's body takes in the parameters that nothing inside it has used.
-fn Author.gate(edit self, levels: Int, is_body: Bool) -> Written {
+fn Author.gate(edit self, depth_left: Int, is_body: Bool) -> Written {
   var inputs = List<Written>()
-  for _ in 0..1 + @rng.below(3) { inputs.push(@input(levels)) }
+  for _ in 0..1 + @rng.below(3) { inputs.push(@input(depth_left)) }
   if is_body { inputs.append(replace(edit @unused_parameters, [])) }
   @rng.shuffle(edit inputs)
 
@@ -155,10 +155,14 @@ fn Author.gate(edit self, levels: Int, is_body: Bool) -> Written {
   }
 }
 
-fn Author.input(edit self, levels: Int) -> Written {
+fn Author.input(edit self, depth_left: Int) -> Written {
   choice = @rng.below(6)
   if choice < 2 { return @reference() }
-  if choice == 2 and levels > 0 { @gate(levels - 1, false) } else { @definition(levels) }
+  if choice == 2 and depth_left > 0 {
+    @gate(depth_left - 1, false)
+  } else {
+    @definition(depth_left)
+  }
 }
 
 fn Author.reference(edit self) -> Written {

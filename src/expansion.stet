@@ -8,7 +8,7 @@ import ./meaning {
   is_tree_of, part_made_by, place_named, place_of_input, probability_at,
 }
 import ./names
-import ./notation { DefinitionId, Document, Mistake, PartId, Reference, Rule, max_levels }
+import ./notation { DefinitionId, Document, Mistake, PartId, Reference, Rule, depth_limit }
 import ./probability { Probability }
 import ./tree { Event, EventId, Gate, Tree }
 
@@ -149,7 +149,7 @@ pub fn expand(document: Document, edit budget: Budget) -> Expansion {
 }
 
 // Returns the same event each time that it's asked for a site, which is what shares a cause.
-fn Expander.event_at(edit self, site: Site, level: Size, edit budget: Budget) -> EventId {
+fn Expander.event_at(edit self, site: Site, depth: Size, edit budget: Budget) -> EventId {
   proved require is_made(site.instance, @paths.size)
   claim if succeeds { @extends(old self) }
   claim if succeeds {
@@ -160,7 +160,7 @@ fn Expander.event_at(edit self, site: Site, level: Size, edit budget: Budget) ->
 
   // A few lines of parts can stand for a huge tree, so the work covers all that grows with it. Here
   // that's the length of a number in the outline.
-  budget.spend(level)
+  budget.spend(depth)
   match @progress.get(site) {
     some(:expanded(event)) => return event
     some(:begun) => {
@@ -170,8 +170,8 @@ fn Expander.event_at(edit self, site: Site, level: Size, edit budget: Budget) ->
     none => @progress[site] = :begun
   }
 
-  if level > max_levels {
-    fail @mistake(site, "the tree is more than {max_levels.with_commas()} levels deep here")
+  if depth > depth_limit {
+    fail @mistake(site, "the tree is more than {depth_limit.with_commas()} levels deep here")
   }
 
   // An instance is its own copy of its part's body, under the instance's name.
@@ -184,7 +184,7 @@ fn Expander.event_at(edit self, site: Site, level: Size, edit budget: Budget) ->
     part_name = part.text
   }
 
-  (event, rule) = @expand_body(body, level, edit budget)
+  (event, rule) = @expand_body(body, depth, edit budget)
   description = definition.description else document.definitions[body.definition].description
   probability =
     (definition.probability else document.definitions[body.definition].probability)?.value
@@ -209,7 +209,7 @@ fn Expander.event_at(edit self, site: Site, level: Size, edit budget: Budget) ->
   added
 }
 
-fn Expander.expand_body(edit self, body: Site, level: Size, edit budget: Budget) -> (Event, Rule?) {
+fn Expander.expand_body(edit self, body: Site, depth: Size, edit budget: Budget) -> (Event, Rule?) {
   proved require is_made(body.instance, @paths.size)
   claim if succeeds { @extends(old self) }
   claim if succeeds {
@@ -234,7 +234,7 @@ fn Expander.expand_body(edit self, body: Site, level: Size, edit budget: Budget)
           :named(reference) => @site_of(body.instance, reference, edit budget)
         }
 
-        causes.push(@event_at(site, level + 1, edit budget))
+        causes.push(@event_at(site, depth + 1, edit budget))
       }
 
       (:gate(Gate { needed: rule.needed(causes.size), inputs: causes }), rule)

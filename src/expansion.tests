@@ -38,13 +38,11 @@ test "a name is the same cause wherever it's defined and used" {
 }
 
 test "a shared subtree is expanded once, however many paths lead to it" {
-  var text = "outcome level0 = all \{ level1 level1 } level100 = fault\n"
-  for level in 1..100 {
-    text.add("level{level} = all \{ level{level + 1} level{level + 1} }\n")
-  }
+  var text = "outcome g0 = all \{ g1 g1 } g100 = fault\n"
+  for n in 1..100 { text.add("g{n} = all \{ g{n + 1} g{n + 1} }\n") }
 
   expect expand_text(text).tree.events.size == 101
-  expect combinations(text) == "level100"
+  expect combinations(text) == "g100"
 }
 
 test "definitions that the outcome doesn't use are named" {
@@ -66,14 +64,14 @@ test "a cause of itself is refused" {
 
 expect refusal(expand_text, `outcome top = fault a = any { b } b = any { a }`) == "accepted"
 
-// Returns a tree with this many levels, none of which is written inside another.
-fn chain(levels: Int) -> Text {
+// Returns a tree of this depth, in which no gate is written inside another.
+fn chain(depth: Int) -> Text {
   var text = "outcome "
-  for level in 1..levels { text.add("n{level} = any \{ n{level + 1} }\n") }
-  text + "n{levels} = fault"
+  for n in 1..depth { text.add("n{n} = any \{ n{n + 1} }\n") }
+  text + "n{depth} = fault"
 }
 
-test "a chain of names is accepted up to the limit on levels, and refused past it" {
+test "a chain of names is accepted up to the limit on depth, and refused past it" {
   expect combinations(chain(1_000)) == "n1000"
   expect refusal(expand_text, chain(1_001))
     == "1001:1: the tree is more than 1,000 levels deep here"

@@ -83,13 +83,14 @@ pub spec fn Families.extends(self, earlier: Families) -> Bool {
     and (@has_dropped or not earlier.has_dropped)
 }
 
-// Every fault's id has to be less than `fault_count`.
-pub fn Families.new(fault_count: Size, scenario: Scenario = any_scenario()) -> Families {
-  claim result.scenario == scenario and result.fault_limit() == fault_count
+// Every fault's id has to be less than `fault_limit`. Faults are numbered among the gates, so for
+// a tree that's its number of events.
+pub fn Families.new(fault_limit: Size, scenario: Scenario = any_scenario()) -> Families {
+  claim result.scenario == scenario and result.fault_limit() == fault_limit
 
   // The two constant families sort after every fault, and have nothing to split on.
   constants = [never_occurs, always_occurs].map(family => {
-    Node { fault: fault_count, lacking: family, having: never_occurs }
+    Node { fault: fault_limit, lacking: family, having: never_occurs }
   })
 
   Families {

@@ -5,7 +5,7 @@ import ./probability { Probability }
 pub data Mistake { at: Size, message: Text }
 
 // Deeper trees are refused, since they could overflow the stack.
-pub const max_levels = 1_000
+pub const depth_limit = 1_000
 
 pub const name_bytes = ascii_set_where(c => c is 'a'..='z' | 'A'..='Z' | '0'..='9' | '_' | '-')
 

@@ -2,7 +2,8 @@
 // entries point back to it, so the outline grows with the tree and not with its paths.
 import ./tree { EventId, Tree }
 
-pub data Entry { number: Text, level: Size, event: EventId, is_repeat: Bool }
+// The outcome's depth is 1, as it is in the expansion.
+pub data Entry { number: Text, depth: Size, event: EventId, is_repeat: Bool }
 
 pub type Outline {
   pub readonly entries: List<Entry>,
@@ -13,13 +14,13 @@ data Appearances { first_entry: Size, is_shared: Bool }
 
 pub fn Outline.new(tree: Tree) -> Outline {
   var outline = Outline { entries: [], appearances: List.filled(tree.events.size, none) }
-  outline.add(tree, tree.outcome(), "1", 0)
+  outline.add(tree, tree.outcome(), "1", 1)
   outline
 }
 
 // This takes the same path as the expansion did, so it has the same limit on its depth.
-fn Outline.add(edit self, tree: Tree, event: EventId, number: Str, level: Size) {
-  @entries.push(Entry { number, level, event, is_repeat: @appearances[event] is not none })
+fn Outline.add(edit self, tree: Tree, event: EventId, number: Str, depth: Size) {
+  @entries.push(Entry { number, depth, event, is_repeat: @appearances[event] is not none })
   if edit @appearances[event] is some(seen) {
     seen.is_shared = true
     return
@@ -27,7 +28,7 @@ fn Outline.add(edit self, tree: Tree, event: EventId, number: Str, level: Size) 
 
   @appearances[event] = Appearances { first_entry: @entries.size - 1, is_shared: false }
   :gate(gate) = tree.events[event] else return
-  for index, input in gate.inputs { @add(tree, input, "{number}.{index + 1}", level + 1) }
+  for index, input in gate.inputs { @add(tree, input, "{number}.{index + 1}", depth + 1) }
 }
 
 // Returns the number under which the event is written out.

@@ -5,7 +5,7 @@ import scan
 import ./meaning { are_names_in, finds_each_definition, finds_each_part, finds_nothing_else }
 import ./notation {
   Definition, DefinitionId, Document, Form, Input, Mistake, Name, Part, PartId, Reference, Rule,
-  WrittenProbability, max_levels, name_bytes,
+  WrittenProbability, depth_limit, name_bytes,
 }
 import ./probability as probabilities
 import ./prose
@@ -35,7 +35,7 @@ pub fn parse(text: Str) -> Document {
   outcome = {
     prose.check_comments(text)
     parser.read_file() catch TooDeep(_) {
-      fail parser.mistake("gates are nested more than {max_levels.with_commas()} deep")
+      fail parser.mistake("gates are nested more than {depth_limit.with_commas()} deep")
     }
   } catch mistake {
     fail with_unseen_named(mistake, text)
@@ -52,12 +52,12 @@ pub fn parse(text: Str) -> Document {
 
 // Returns the outcome.
 fn Parser.read_file(edit self) -> DefinitionId {
-  proved require @is_settled()
-  claim if succeeds { @is_settled() }
+  proved require @is_between_statements()
+  claim if succeeds { @is_between_statements() }
 
   var outcome: DefinitionId? = none
   while @input.skip_to_token() is not none {
-    invariant @is_settled()
+    invariant @is_between_statements()
 
     at = @next_offset()
     if @eat_keyword("outcome") {
@@ -81,8 +81,8 @@ fn Parser.read_file(edit self) -> DefinitionId {
 }
 
 fn Parser.read_part(edit self) {
-  proved require @is_settled()
-  claim if succeeds { @is_settled() }
+  proved require @is_between_statements()
+  claim if succeeds { @is_between_statements() }
 
   name = @read_name("the part's name")
   if @part_names.get(name.text) is some(other) {
@@ -205,7 +205,7 @@ fn Parser.read_rule(edit self) -> Rule? {
 
 // Reads what follows the rule of a gate that begins at `at`.
 fn Parser.read_gate(edit self, at: Size, rule: Rule) -> (Text?, Form) {
-  max_depth max_levels
+  max_depth depth_limit
   proved require @has_own_names()
   claim if succeeds { @continues(old self) }
 

@@ -17,8 +17,8 @@ spec fn Parser.continues(self, earlier: Parser) -> Bool {
 
 spec fn Parser.has_own_names(self) -> Bool { are_names_in(@definitions, @part, @names) }
 
-// This holds between a file's statements.
-spec fn Parser.is_settled(self) -> Bool {
+// Whether no part is half read, and each definition and part so far is found by its name.
+spec fn Parser.is_between_statements(self) -> Bool {
   @part is none
     and @has_own_names()
     and finds_each_part(@parts, @part_names)

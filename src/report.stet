@@ -150,7 +150,7 @@ fn write_outline<E>(analysis: Analysis, request: Request, print: fn(Str) fails E
   print("")
   print("Outline")
   for entry in analysis.outline.entries {
-    print("{"  ".repeat(entry.level + 1)}{entry.number} {entry_text(analysis, entry, request)}")
+    print("{"  ".repeat(entry.depth)}{entry.number} {entry_text(analysis, entry, request)}")
   }
 }
 

@@ -117,10 +117,10 @@ fn repetitive_documents() -> List<Text> {
 
 test "whatever is long and wherever it's repeated, a report has at most 120 bytes a step" {
   shape = each(0..3)
-  (levels, name, description) = each((600, 0, 0), (0, 1_000, 0), (0, 0, 1_000))
+  (depth, name, description) = each((600, 0, 0), (0, 1_000, 0), (0, 0, 1_000))
   text = repetitive_documents()[shape]
-    .replace("<", "any \{ ".repeat(levels))
-    .replace(">", " }".repeat(levels))
+    .replace("<", "any \{ ".repeat(depth))
+    .replace(">", " }".repeat(depth))
     .replace("$", "x".repeat(name))
     .replace("?", "\"{"x".repeat(description)}\"")
 

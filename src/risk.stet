@@ -16,7 +16,7 @@ pub fn assess(
   probability_of: fn(EventId) -> Probability,
   edit budget: Budget,
 ) -> Risk {
-  figures(open.tree, diagram_of(open, edit budget), probability_of)
+  risk_from(open.tree, diagram_of(open, edit budget), probability_of)
 }
 
 // No order suits every tree. The written one suits most, so it's tried first, and gets most of the
@@ -32,7 +32,7 @@ fn diagram_of(open: OpenTree, edit budget: Budget) -> Diagram {
   first else Diagram(Plan(open, other), edit budget)
 }
 
-fn figures(tree: Tree, diagram: Diagram, probability_of: fn(EventId) -> Probability) -> Risk {
+fn risk_from(tree: Tree, diagram: Diagram, probability_of: fn(EventId) -> Probability) -> Risk {
   // How likely it is that any fault of each level occurs, and any of those before each fault.
   var chances = List.filled(tree.events.size, impossible)
   var earlier = List.filled(tree.events.size, impossible)

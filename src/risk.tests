@@ -96,7 +96,7 @@ test "the figures are as exact in the other order, whichever fault has failed" (
   open = OpenTree(tree)
   order = questions.shared_first(open, questions.written_order(open))
   diagram = Diagram(Plan(open, order), edit budget)
-  risk = figures(tree, diagram, fault => parsed(probabilities[fault].written()))
+  risk = risk_from(tree, diagram, fault => parsed(probabilities[fault].written()))
   expect_exact(risk, tree, probabilities, unranked: tree.failed)
 }
 
