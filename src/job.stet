@@ -26,17 +26,17 @@ pub fn run<E>(
   }
 
   // They're from this document's tree, and a size limit that stopped them is the one chosen.
-  claim before report.write_combinations(found, _) {
-    is_tree_of(document, found.expansion.tree.events, found.expansion.places)
-      and found.findings.covered_size <= request.max_size
-      and if found.findings.ending is :size_limit {
-        found.findings.covered_size == request.max_size
+  claim before report.write_combinations(reported, _) {
+    is_tree_of(document, reported.expansion.tree.events, reported.expansion.places)
+      and reported.findings.covered_size <= request.max_size
+      and if reported.findings.ending is :size_limit {
+        reported.findings.covered_size == request.max_size
       }
   }
 
   // The fault that has failed in it is the one that was named, and otherwise none has.
-  claim before report.write_combinations(found, _) {
-    has_failed_as_named(found.expansion, request.failed)
+  claim before report.write_combinations(reported, _) {
+    has_failed_as_named(reported.expansion, request.failed)
   }
 
   // The caller is told whenever the search ran out of work.

@@ -16,7 +16,7 @@ pub type Plan {
   pub readonly open: read OpenTree,
   pub readonly levels: List<Level?>,  // Only an open fault has one.
   pub readonly end: Level,            // This is past every question.
-  positions: List<Size>,              // In the order.
+  positions: List<Size>,              // Each open event's position in the order.
 }
   claim are_levels(@open.tree, @open.standings, @levels)
   claim every level in @levels {

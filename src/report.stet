@@ -4,7 +4,8 @@ import ./outline { Entry }
 import ./phrases { common_cause_text, title }
 
 pub fn write<E>(analysis: Analysis, request: Request, print: fn(Str) fails E) {
-  write_summary(analysis, request, print)
+  write_summary(analysis, print)
+  write_coverage(analysis, request, print)
   write_ranking(analysis, print)
   write_combinations(analysis, print)
   write_outline(analysis, request, print)
@@ -15,22 +16,24 @@ pub fn write_too_large<E>(request: Request, print: fn(Str) fails E) {
   print("The tree is too large to expand, so nothing was searched. Raise --max-work.")
 }
 
-fn write_summary<E>(analysis: Analysis, request: Request, print: fn(Str) fails E) {
+fn write_summary<E>(analysis: Analysis, print: fn(Str) fails E) {
   tree = analysis.expansion.tree
   fault_count = tree.events.count(event => event is :fault)
   gate_count = tree.events.size - fault_count
   print("Outcome: {title(analysis.expansion.labels[tree.outcome()])}")
   if tree.failed is some(fault) {
-    print(
-      "Already failed: {title(analysis.expansion.labels[fault])} ({analysis.outline.number(fault)})"
-    )
+    label = analysis.expansion.labels[fault]
+    print("Already failed: {title(label)} ({analysis.outline.number(fault)})")
   }
 
   print("The tree has {fault_count.with_noun("fault")} and {gate_count.with_noun("gate")}.")
   if not analysis.expansion.unused.is_empty() {
     print("Defined, but not in the tree: {analysis.expansion.unused.join(", ")}")
   }
+}
 
+// Says how far the search and the tracing got.
+fn write_coverage<E>(analysis: Analysis, request: Request, print: fn(Str) fails E) {
   print("")
   covered = analysis.findings.covered_size.with_noun("fault")
   match analysis.findings.ending {
@@ -73,9 +76,8 @@ fn write_ranking<E>(analysis: Analysis, print: fn(Str) fails E) {
   print("")
   print(list_heading("Likeliest listed combinations", ranked.likeliest.size))
   for entry in ranked.likeliest {
-    names = analysis.findings.combinations[entry.combination].map(
-      fault => analysis.expansion.fault_name(fault)
-    )
+    combination = analysis.findings.combinations[entry.combination]
+    names = combination.map(fault => analysis.expansion.fault_name(fault))
     print("  C{entry.combination + 1} {entry.figure} {names.join(" + ")}")
   }
 
@@ -84,9 +86,8 @@ fn write_ranking<E>(analysis: Analysis, print: fn(Str) fails E) {
   print(list_heading("Faults that matter most", faults.size))
   for entry in faults {
     percentage = "{entry.thousandths / 10}.{entry.thousandths % 10}%"
-    print(
-      "  {percentage} {analysis.expansion.fault_name(entry.fault)} ({analysis.outline.number(entry.fault)})"
-    )
+    name = analysis.expansion.fault_name(entry.fault)
+    print("  {percentage} {name} ({analysis.outline.number(entry.fault)})")
   }
 }
 
@@ -140,9 +141,8 @@ fn write_combination<E>(analysis: Analysis, index: Size, print: fn(Str) fails E)
 
   causes = analysis.traced.get(index) else return
   for cause in causes {
-    print(
-      "  {"!".pad_start(tag.size)} {common_cause_text(analysis.expansion, analysis.outline, cause)}"
-    )
+    text = common_cause_text(analysis.expansion, analysis.outline, cause)
+    print("  {"!".pad_start(tag.size)} {text}")
   }
 }
 
