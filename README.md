@@ -1,27 +1,37 @@
 # faulttree
 
-Reads a fault tree, and finds the smallest combinations of faults that cause its outcome. It points
-out where one fault defeats safeguards that were meant to be independent, and prints a numbered
-outline for the design review. Given the faults' probabilities, it also says how likely the outcome
-is, and which faults matter most.
+faulttree is a command for safety engineers who write fault trees. It reads a tree, and finds the
+single faults and the smallest combinations of faults that cause its unwanted outcome. It points out
+where one fault defeats safeguards that were meant to be independent, and prints a numbered outline
+for the design review. Given the faults' probabilities, it also says how likely the outcome is, and
+which faults matter most.
 
-    stet release -o out/faulttree
-    out/faulttree examples/pump.ft
-    out/faulttree examples/pump.ft --max-size 4
-    out/faulttree examples/device.ft --max-size 2 --rank 8
-    out/faulttree examples/pump.ft --failed primary.cpu
+The search is proved to miss no smallest combination up to the size that it covers, and to list none
+that doesn't cause the outcome. Reading your file, naming the common causes, working out the
+probabilities and wording the report are only tested.
+[What's proved, and what's tested](#whats-proved-and-whats-tested) gives the details.
 
-With no file, it reads standard input. Given this:
+## A first run
+
+The file examples/alarm.ft describes an alarm that is silent only if both of its sounders are:
+
+    # An alarm with two sounders, which share a power supply.
 
     outcome silent = all "No alarm sounds" {
       main = new sounder "The main alarm is silent"
       spare = new sounder "The spare alarm is silent"
     }
 
-    part sounder = any { coil = fault "Open coil", supply }
-    supply = fault "The 5 V rail fails"
+    part sounder = any { coil = fault "Open coil" @ 0.01, supply }
+    supply = fault "The 5 V rail fails" @ 1e-6
 
-it prints:
+Run these commands from the project's top folder. The first builds the program with the Stet
+toolchain, and the second analyzes the alarm.
+
+    stet release -o out/faulttree
+    out/faulttree examples/alarm.ft
+
+It prints this report:
 
     Outcome: silent: No alarm sounds
     The tree has 3 faults and 3 gates.
@@ -44,6 +54,37 @@ it prints:
         1.2 spare: The spare alarm is silent [instance of sounder, ANY of]
           1.2.1 spare.coil: Open coil [fault]
           1.2.2 supply: The 5 V rail fails [shared, see 1.1.2]
+
+Each entry, C1 or C2, is enough to cause the outcome. Here it takes both coils to silence the alarm,
+but the supply does so alone, and the line marked `!` says which safeguards it defeats. A number in
+parentheses is the place where that fault first appears in the outline.
+
+With no file, the program reads standard input. There are also two larger examples to try:
+
+    out/faulttree examples/pump.ft --max-size 4
+    out/faulttree examples/device.ft --max-size 2 --rank 8
+
+## Is the list whole?
+
+Two limits can stop the search. If either does, the report says `CUT SHORT`, and gives the size up to
+which the list is whole. Only `The search is complete` promises that there are no larger
+combinations.
+
+- `-s N` or `--max-size N` is the most faults in a combination, and is 3 by default.
+- `-w STEPS` or `--max-work STEPS` limits the work. The default of 10,000,000 takes up to a few
+  seconds and a few hundred megabytes of memory.
+
+The report also says `CUT SHORT` if the work limit stopped it from tracing the common causes, or from
+working out the outcome's probability. A script can go by the exit code:
+
+| Code | Meaning |
+|-|-|
+| 0 | The report is whole up to the chosen size, whatever it found. |
+| 1 | The notation has a mistake, or `--rank` lacks a probability. The message gives its line and column. |
+| 2 | An option is wrong, or the input can't be read. That includes a `--failed` that's given twice, or isn't a fault of the tree. |
+| 3 | The work limit cut the report short. |
+| 4 | The report couldn't be written. |
+| 141 | The report's reader went away, as after `\| head`. |
 
 ## The notation
 
@@ -74,6 +115,8 @@ read. Write `valve-2` or `valve_2`.
 Instances have their part's probabilities. If the part is just a fault, an instance may give its own
 instead, as in `left = new sensor "Left" @ 0.01`.
 
+This is the whole grammar:
+
     file       = { "outcome" definition | definition | part }
     definition = NAME "=" ( body | "new" PART [ "(" { reference } ")" ] [ TEXT ] [ chance ] )
     part       = "part" PART [ "(" { NAME } ")" ] "=" body
@@ -85,9 +128,13 @@ instead, as in `left = new sensor "Left" @ 0.01`.
 
 ## Ranking
 
-With `-r N` or `--rank N`, every fault in the tree needs a probability, unless it has already
-failed. The outline shows them, and the report gains three blocks. These are for the alarm above,
-with `@ 0.01` on the coil and `@ 1e-6` on the supply, and `--rank 2`:
+With `-r N` or `--rank N`, the report also says how likely the outcome is, and ranks the top N
+combinations and faults. Every fault in the tree then needs a probability, unless it has already
+failed.
+
+    out/faulttree examples/alarm.ft --rank 2
+
+The outline now shows each fault's probability, and the report gains these three blocks:
 
     Probability of the outcome: 1.01e-4
 
@@ -112,8 +159,11 @@ checked.
 ## Once a fault has happened
 
 `-f NAME` or `--failed NAME` shows what it would take to cause the outcome once one fault has
-already happened. NAME is a fault of the tree, by the full name that the report prints. For the
-alarm above, `--failed main.coil` gives:
+already happened. NAME is a fault of the tree, by the full name that the report prints.
+
+    out/faulttree examples/alarm.ft --failed main.coil
+
+That prints this, and then the outline:
 
     Outcome: silent: No alarm sounds
     Already failed: main.coil: Open coil (1.1.1)
@@ -138,45 +188,6 @@ alarm above, `--failed main.coil` gives:
 - With `--rank`, every figure takes it as certain. It needs no probability, and isn't ranked.
 - If it's enough by itself, the report says `This fault alone causes the outcome.`, and goes straight
   on to the outline. The exit code is 0.
-
-## Limits and exit codes
-
-- `-s`, `--max-size N` is the most faults in a combination, and is 3 by default.
-- `-w`, `--max-work STEPS` limits the work. The default of 10,000,000 takes up to a few seconds and
-  a few hundred megabytes of memory. Steps are counted, so a report is the same on every machine.
-  Printing counts too, so the limit also bounds a report's length, by default to 2 GB or so.
-  A large `--rank` can add another 1 GB to that bound.
-
-The report says `CUT SHORT` if either limit stopped the search, and gives the size up to which the
-list is whole.
-
-The outcome's probability and the percentages get an allowance of `--max-work` to themselves. If it
-runs out, the report says `CUT SHORT` in their place. The faults are taken in the order that they're
-written, with three quarters of the allowance, and then in an order that follows the shared causes,
-with the rest. If the two are the same, as when nothing is shared, the first gets it all.
-
-**What makes a tree hard to rank** is how many shared causes link its earlier branches to its later
-ones, since each can double the work. Size alone matters much less: examples/device.ft needs under
-100,000 steps. 40 hazards that pick from 20 safeguards at random are ranked, but 60 that pick from
-30 seldom are. Nor are two lists of 25 faults, followed by a gate for each pair. You can try these:
-
-- Write branches that share causes next to each other, and put a gate that lists many shared causes
-  after the small gates that use them.
-- List a safeguard's own faults directly in one `any` gate. If nothing else uses them, they cost
-  about as much as one fault.
-- Rank groups of hazards in files of their own. If the outcome is `any` of them, its probability is
-  at least the largest of theirs, and at most their sum.
-- Raise `--max-work`. That takes about 30 bytes of memory a step, and ten times the work may only
-  allow for three more shared causes.
-
-| Code | Meaning |
-|-|-|
-| 0 | The report is whole up to the chosen size, whatever it found. |
-| 1 | The notation has a mistake, or `--rank` lacks a probability. The message gives its line and column. |
-| 2 | An option is wrong, or the input can't be read. That includes a `--failed` that's given twice, or isn't a fault of the tree. |
-| 3 | The work limit cut the report short. |
-| 4 | The report couldn't be written. |
-| 141 | The report's reader went away, as after `\| head`. |
 
 ## What's proved, and what's tested
 
@@ -215,7 +226,8 @@ it, and that what's found is printed correctly.
 - No listed combination contains another, and none is listed twice.
 - No combination is empty or has the same fault twice, and they're in order of size.
 
-**The report** (src/report.stet), unless the tree is too large to expand.
+**The report** (src/job.stet and src/report.stet). These hold unless the tree is too large to
+expand.
 
 - It's about the document's own tree.
 - It goes through the combinations once each, in order, and each heading gets all those of its size
@@ -237,26 +249,56 @@ it, and that what's found is printed correctly.
 That each gate comes after its inputs, and needs one to all of them, is **checked at run time**. So
 is that the diagram's order leaves out no fault that it needs.
 
-These are only **tested**:
+These rules are only **tested**, by examples and by comparing random trees with slow, plain models:
 
-- Reading the text, and that a correct file is accepted. Random documents that use the whole
-  notation are compared with plain substitution, each of their names is mistyped in turn, each of
-  their lines is ended with every kind of line break, a `#` is put at each place in them, and each
-  refusal has an example.
-- The report's words: the order of combinations within one size, the outline's numbers, notes and
-  descriptions, the common causes and the unused names. For random documents and trees, these are
-  compared with substitution and with trying every set of faults.
-- That a report says `CUT SHORT`, and the exit code agrees. At limits from no work up to enough, a
-  report has to have all that it says it has.
-- The ranking's figures, their rounding and their order. For random trees, these are compared with
-  adding up every set of faults in exact fractions. The program keeps 25 digits at any magnitude.
-- That trees of 41 and 446 faults, in the shapes of src/devices.tests, are ranked at the default
-  limit. Random ones have to get the same figures when their gates' inputs are shuffled.
-- That ranking changes nothing else in a report, and which missing probability it names.
-- That `--failed` accepts each fault's name, and which problem is reported first. Random reports with
-  a failed fault, their common causes and their figures are compared with the same slow models.
-- That what's under a settled gate changes neither the search nor the work of ranking and tracing.
-  Random trees are compared with the same trees cut off at those gates.
-- That the work limit bounds an unranked report's length, and counts the looking up of long names.
-- That the program ends, doesn't crash and gets far within its work limit. test/large.sh tries
-  200,000 faults, 1,000 levels and trees that are too large to list, rank or expand.
+- A correct file is accepted and read as written, and a mistake is refused at its line and column.
+  No fault is lost to a `#` that touches a name, or to an unusual line break.
+- The common causes are the right ones.
+- The report's words are right, including the order of combinations within one size, the outline and
+  the unused names.
+- A report that a limit stopped says `CUT SHORT`, has all that it says it has, and gets the right exit
+  code.
+- The search, the tracing of common causes and the ranking can't use up each other's work.
+- The ranking's figures are right to their last digit, and in the right order. Shuffling a gate's
+  inputs changes none of them.
+- Ranking changes nothing else in a report, and names the first fault that lacks a probability.
+- Devices of a few hundred faults, like those in src/devices.tests, are ranked at the default limit.
+- `--failed` accepts each fault's name, and the common causes and figures take that fault as certain.
+- What's under a settled gate changes neither the search nor the work of ranking and tracing.
+- When there are several problems, the first in NOTES.md's order is reported.
+- The work limit bounds an unranked report's length, and counts the looking up of long names.
+- The program ends and doesn't crash, even on damaged files, 200,000 faults or 1,000 levels.
+
+## Large trees and the work limit
+
+Work is counted in steps and not in seconds, so a report is the same on every machine. Printing
+counts too, so the limit also bounds a report's length, by default to 2 GB or so. A large `--rank`
+can add another 1 GB to that bound. NOTES.md says just what counts as work.
+
+The outcome's probability and the percentages get an allowance of `--max-work` to themselves. If it
+runs out, the report says `CUT SHORT` in their place. The faults are taken in the order that they're
+written, with three quarters of the allowance, and then in an order that follows the shared causes,
+with the rest. If the two are the same, as when nothing is shared, the first gets it all.
+
+**What makes a tree hard to rank** is how many shared causes link its earlier branches to its later
+ones, since each can double the work. Size alone matters much less: examples/device.ft needs under
+100,000 steps. 40 hazards that pick from 20 safeguards at random are ranked, but 60 that pick from
+30 seldom are. Nor are two lists of 25 faults, followed by a gate for each pair. You can try these:
+
+- Write branches that share causes next to each other, and put a gate that lists many shared causes
+  after the small gates that use them.
+- List a safeguard's own faults directly in one `any` gate. If nothing else uses them, they cost
+  about as much as one fault.
+- Rank groups of hazards in files of their own. If the outcome is `any` of them, its probability is
+  at least the largest of theirs, and at most their sum.
+- Raise `--max-work`. That takes about 30 bytes of memory a step, and ten times the work may only
+  allow for three more shared causes.
+
+## Working on the program
+
+NOTES.md has the rules that a change has to keep. To check one, run `stet prove --thorough`, and then
+`stet test --thorough --scripts`.
+
+src/main.stet reads the options, and has src/parser.stet read the file. src/job.stet then calls
+src/analysis.stet, which expands, searches, traces and ranks the tree, and src/report.stet, which puts
+the result into words. The command's own tests are in src/main.tests and the src/main_*.tests files.
