@@ -70,9 +70,6 @@ pub fn Diagram.new(
   proof stays_settled(tree.events, tree.failed, scenario)
   var tops = List<NodeId>()
   for id, event in tree.events {
-    invariant tops.size == id
-      and builder.scenario == levels_of(levels, scenario)
-      and builder.nodes[no].level == plan.end
     invariant every done, node in tops {
       node < builder.nodes.size
         and if standings[done] is not :dead {

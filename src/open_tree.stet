@@ -75,6 +75,7 @@ fn find_parents(tree: Tree, standings: [Standing]) -> List<List<EventId>> {
 
   var parents = List.filled(tree.events.size, List<EventId>())
   for id, event in reverse tree.events {
+    // Each open gate so far is listed as a parent of all its inputs.
     invariant has_parents_from(tree, standings, parents, id)
 
     if standings[id] is not :open { continue }
