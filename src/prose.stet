@@ -52,24 +52,26 @@ fn description_mistake(input: scan.Scanner, opening_quote: Size) -> Mistake {
 // Refuses a `#` that could hide a fault from the parser. A stray line break is reported first, even
 // if a comment on an earlier line touches a word.
 pub fn check_comments(text: Str) {
-  var line_start = 0, first_touching: Size? = none
-  for line in text.split('\n') {
-    if line.find('#') is some(hash) {
-      // This rule is the more cautious of the two: it applies even if the `#` is in a description.
-      if stray_line_break(line[hash..]) is some(at) {
-        fail Mistake {
-          at: line_start + hash + at,
-          message: "a comment's line has to end with LF or CR LF, "
-            + "and this is another kind of line break",
-        }
-      }
+  var input = scan.new(text), first_touching: Size? = none
+  loop {
+    _ = input.eat_until('#')
+    if input.is_at_end() { break }
 
-      if first_touching is none and comment_start(line) is some(at) and ends_in_word(line[..at]) {
-        first_touching = line_start + at
+    // This rule is the more cautious of the two: it applies even if the `#` is in a description.
+    hash = input.offset()
+    if stray_line_break(input.eat_until('\n')) is some(at) {
+      fail Mistake {
+        at: hash + at,
+        message: "a comment's line has to end with LF or CR LF, "
+          + "and this is another kind of line break",
       }
     }
 
-    line_start += line.size + 1
+    line_start = if text[..hash].find_last('\n') is some(at) { at + 1 } else { 0 }
+    line = input.text_since(line_start)
+    if first_touching is none and comment_start(line) is some(at) and ends_in_word(line[..at]) {
+      first_touching = line_start + at
+    }
   }
 
   // As a name and a comment, `valve#2 = fault` would be the shared `valve`.
