@@ -1,7 +1,7 @@
 // What the command refuses in a file or an option, and what it says. The refusals of --failed are
 // in main_failed.tests.
 import server/scenarios { CommandResult, run_command, write_file }
-import ./tool { alarm, alarm, unrated_alarm, with_tool }
+import ./tool { alarm, unrated_alarm, with_tool }
 
 test "a mistake is reported with its place, and no report is printed" with scenarios {
   with_tool(() => {
